@@ -1,0 +1,19 @@
+# Notes
+
+## Open questions
+- **Is part of a point of moisture charged?** SPEC.md says "for each point". Here it is, in
+  proportion: 0.5 points over at 1.4% a point is 0.7%. Some buyers round to whole or half points.
+- **Does an earlier deduction change a later reading?** Here it doesn't: the moisture and dockage
+  readings are used as given, whatever the order. So the order changes how much each deduction
+  takes, but it changes the payable weight only through rounding.
+
+## Rules that must always hold
+1. The deductions and the payable weight on my ticket add back to what I delivered, exactly, and
+   what I delivered is my loaded weight less my empty weight.
+2. Each deduction is taken once, in the stated order, from the weight that the one before left.
+3. Grain at or below the standard moisture loses nothing to shrink, and earns nothing extra.
+4. No deduction is off its stated percentage by more than half a pound, and my bushels are within
+   half a hundredth of my payable weight divided by the pounds per bushel.
+5. Nobody is paid for more than they delivered or for less than nothing, and wetter or dirtier
+   grain never pays better.
+6. An impossible reading is never paid on, and no load goes missing from the ticket unannounced.
