@@ -1,0 +1,61 @@
+// The expected figures were worked out by hand.
+
+const corn = Terms {
+  standard: 15,
+  shrink_per_point: 1.4,
+  handling: 0.5,
+  pounds_per_bushel: 56,
+  order: [:dockage, :moisture, :handling],
+}
+
+const wet_load = Load { loaded: 80_000, empty: 26_000, moisture: 18.5, dockage: 2 }
+
+fn deducted(load: Load, terms: Terms) -> List<Int> {
+  settle(load, terms).steps.map(step => Int(step.pounds))
+}
+
+test "each deduction comes off what the one before left" {
+  // 2% of 54,000, then 4.9% of 52,920, then 0.5% of 50,327.
+  expect deducted(wet_load, corn) == [1080, 2593, 252]
+
+  settlement = settle(wet_load, corn)
+  expect settlement.delivered == 54_000
+  expect settlement.payable == 50_075
+  expect settlement.bushels == 894.20
+}
+
+test "the deductions follow the stated order" {
+  // 0.5% of 54,000, then 4.9% of 53,730, then 2% of 51,097.
+  backward = Terms { ..corn, order: [:handling, :moisture, :dockage] }
+  expect deducted(wet_load, backward) == [270, 2633, 1022]
+}
+
+test "dry grain is paid as if it were at the standard" {
+  at_standard = settle(Load { ..wet_load, moisture: 15 }, corn)
+  expect at_standard.steps[1].pounds == 0
+  expect settle(Load { ..wet_load, moisture: 9 }, corn) == at_standard
+}
+
+test "part of a point is charged in proportion" {
+  expect deducted(Load { ..wet_load, moisture: 15.1, dockage: 0 }, corn) == [0, 76, 270]
+}
+
+test "half a pound and half a hundredth of a bushel round up" {
+  small = Load { loaded: 200, empty: 100, moisture: 15, dockage: 0 }
+  expect deducted(small, corn) == [0, 0, 1]
+  expect deducted(small, Terms { ..corn, handling: 0.4999 }) == [0, 0, 0]
+  expect to_bushels(4, 32) == 0.13
+}
+
+test "shrink may take the whole load, but no more" {
+  steep = Terms { ..corn, shrink_per_point: 2 }
+  expect settle(Load { ..wet_load, moisture: 65 }, steep).payable == 0
+  expect settle(Load { ..wet_load, moisture: 65.0001 }, steep) fails TooWet {}
+}
+
+test "the heaviest load and the lightest bushel don't overflow" {
+  heaviest = Load { loaded: max_pounds, empty: 1, moisture: 0, dockage: 0 }
+  expect settle(heaviest, Terms { ..corn, handling: 0, pounds_per_bushel: 0.01 }).bushels
+    == 99_999_900
+  expect settle(Load { ..heaviest, dockage: 100 }, corn).payable == 0
+}
