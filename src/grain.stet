@@ -72,9 +72,53 @@ fn to_bushels(pounds: Pounds, per_bushel: PoundsPerBushel) -> Bushels {
   Bushels.units(hundredths)
 }
 
+// The rate that SPEC.md gives each deduction, in hundred-millionths of a percent.
+spec fn stated_rate(deduction: Deduction, load: Load, terms: Terms) -> Int {
+  match deduction {
+    :dockage => 10_000 * load.dockage.units
+    :moisture => max(load.moisture.units - terms.standard.units, 0) * terms.shrink_per_point.units
+    :handling => 10_000 * terms.handling.units
+  }
+}
+
+// Whether `rounded` is the whole number nearest to the fraction, with a half going up.
+spec fn is_nearest(rounded: Int, numerator: Int, denominator: Int) -> Bool {
+  -denominator < 2 * (rounded * denominator - numerator) <= denominator
+}
+
+spec fn is_as_stated(
+  step: Step,
+  deduction: Deduction,
+  base: Int,
+  load: Load,
+  terms: Terms,
+) -> Bool {
+  step.deduction == deduction
+    and step.base == base
+    and step.rate.units == stated_rate(deduction, load, terms)
+    and is_nearest(step.pounds, base * step.rate.units, 100 * 100_000_000)
+}
+
 // Each deduction is rounded before it's subtracted, so the ticket's figures are the ones that were
 // really used, and no remainder is left to hide.
 pub fn settle(load: Load, terms: Terms) -> Settlement {
+  claim never panics
+  claim fails == (stated_rate(:moisture, load, terms) > 100 * 100_000_000)
+  claim if succeeds { result.delivered == load.loaded - load.empty }
+
+  // Each deduction comes off the weight left by the one before, in the stated order.
+  claim if succeeds {
+    [a, b, c] = result.steps
+    is_as_stated(a, terms.order[0], result.delivered, load, terms)
+      and is_as_stated(b, terms.order[1], result.delivered - a.pounds, load, terms)
+      and is_as_stated(c, terms.order[2], result.delivered - a.pounds - b.pounds, load, terms)
+  }
+
+  // Both units are hundredths.
+  claim if succeeds {
+    is_nearest(result.bushels.units, result.payable * 100 * 100, terms.pounds_per_bushel.units)
+  }
+
   delivered = load.loaded - load.empty
   first = deduct(terms.order[0], delivered, load, terms)
   second = deduct(terms.order[1], first.base - first.pounds, load, terms)
