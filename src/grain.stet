@@ -114,6 +114,11 @@ pub fn settle(load: Load, terms: Terms) -> Settlement {
       and is_as_stated(c, terms.order[2], result.delivered - a.pounds - b.pounds, load, terms)
   }
 
+  claim if succeeds { 0 <= result.payable <= load.loaded - load.empty }
+  claim if load.moisture <= terms.standard {
+    succeeds and every step in result.steps { step.deduction != :moisture or step.pounds == 0 }
+  }
+
   // Both units are hundredths.
   claim if succeeds {
     is_nearest(result.bushels.units, result.payable * 100 * 100, terms.pounds_per_bushel.units)
@@ -126,4 +131,40 @@ pub fn settle(load: Load, terms: Terms) -> Settlement {
   payable = third.base - third.pounds
   bushels = to_bushels(payable, terms.pounds_per_bushel)
   Settlement { delivered, steps: [first, second, third], payable, bushels }
+}
+
+pub proof fn dry_grain_is_paid_as_standard(load: Load, terms: Terms) {
+  require load.moisture <= terms.standard
+
+  claim settle(load, terms) == settle(Load { ..load, moisture: terms.standard }, terms)
+}
+
+// Rounding can't turn less grain, more water or more chaff into more bushels.
+pub proof fn a_worse_load_never_pays_more(better: Load, worse: Load, terms: Terms) {
+  require worse.loaded - worse.empty <= better.loaded - better.empty
+  require worse.moisture >= better.moisture, worse.dockage >= better.dockage
+
+  // If the worse load is refused, it's paid nothing.
+  claim if settle(worse, terms) succeeds {
+    settle(worse, terms).payable <= settle(better, terms).payable
+      and settle(worse, terms).bushels <= settle(better, terms).bushels
+  }
+
+  if settle(worse, terms) succeeds {
+    more = settle(better, terms).steps
+    less = settle(worse, terms).steps
+    worse_step_leaves_no_more(more[0], less[0])
+    worse_step_leaves_no_more(more[1], less[1])
+    worse_step_leaves_no_more(more[2], less[2])
+  }
+}
+
+proof fn worse_step_leaves_no_more(better: Step, worse: Step) {
+  require worse.base <= better.base, worse.rate >= better.rate
+  require is_nearest(better.pounds, better.base * better.rate.units, whole)
+  require is_nearest(worse.pounds, worse.base * worse.rate.units, whole)
+
+  claim worse.base - worse.pounds <= better.base - better.pounds
+
+  prove worse.base * (whole - worse.rate.units) <= better.base * (whole - better.rate.units)
 }
