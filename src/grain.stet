@@ -6,7 +6,8 @@ pub const max_pounds = 1_000_000
 
 pub type Pounds = Int where 0 <= it <= max_pounds
 pub type ScaleWeight = Int where 1 <= it <= max_pounds
-pub type Percent = Decimal(4) where 0 <= it <= 100
+pub type FourPlaces = Decimal(4)
+pub type Percent = FourPlaces where 0 <= it <= 100
 pub type PoundsPerBushel = Decimal(2) where it > 0
 pub type Bushels = Decimal(2)
 

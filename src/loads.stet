@@ -1,0 +1,125 @@
+// Reads the file of truckloads: a CSV file with a heading line, and then a load on each line.
+import csv
+import unicode
+import ./grain { FourPlaces, Load, Percent, ScaleWeight, max_pounds }
+
+pub type Readings = possible(Load) | impossible(reason: Text)
+
+// `name` is empty if the line has none, or can't be split into cells.
+pub data Row { line: Size, name: Text, readings: Readings }
+
+// No load can be read from the file.
+pub data BadFile { reason: Text }
+
+type BadLine { reason: Text }
+
+// Where each column is, and how many there are.
+type Columns { count: Size, name: Size, loaded: Size, empty: Size, moisture: Size, dockage: Size }
+
+// Each line is split by itself. If a quoted cell could span lines, two stray quotes, such as ditto
+// marks, would swallow the loads between them.
+fn split_cells(line: Str) -> List<Text> {
+  var reader = csv.reader(line, ',')
+  _ = reader.next() catch e { fail BadLine { reason: "{e.kind.message()}" } }
+  reader.row.map(cell => Text(unicode.trim(cell)))
+}
+
+fn find_column(headings: [Text], wanted: Str) -> Size {
+  at = headings.find_where(heading => heading.equals_no_case_ascii(wanted))
+    else fail BadLine { reason: "there's no column headed {wanted}" }
+
+  if headings.count(heading => heading.equals_no_case_ascii(wanted)) > 1 {
+    fail BadLine { reason: "more than one column is headed {wanted}" }
+  }
+
+  at
+}
+
+fn read_columns(line: Str) -> Columns {
+  headings = split_cells(line)
+  Columns {
+    count: headings.size,
+    name: find_column(headings, "load"),
+    loaded: find_column(headings, "loaded"),
+    empty: find_column(headings, "empty"),
+    moisture: find_column(headings, "moisture"),
+    dockage: find_column(headings, "dockage"),
+  }
+}
+
+// Commas count only between thousands, since 800,5 may mean 800.5.
+fn parse_weight(cell: Str) -> ScaleWeight? {
+  pounds = try cell.replace(",", "").to_int()
+  if cell.has(',') and cell != pounds.with_commas() { return none }
+  ScaleWeight.of(pounds)
+}
+
+fn read_weight(cell: Str, what: Str) -> ScaleWeight {
+  parse_weight(cell) else fail BadLine {
+    reason: "{what} \"{cell}\" isn't whole pounds from 1 to {max_pounds.with_commas()}",
+  }
+}
+
+fn parse_percent(cell: Str) -> Percent? { Percent.of(try FourPlaces.read(cell.trim_suffix("%"))) }
+
+fn read_percent(cell: Str, what: Str) -> Percent {
+  parse_percent(cell) else fail BadLine {
+    reason: "{what} \"{cell}\" isn't a percentage from 0 to 100, with up to 4 decimals",
+  }
+}
+
+fn read_load(cells: [Text], columns: Columns) -> Load {
+  if cells.size != columns.count {
+    fail BadLine {
+      reason: "the line has {cells.size.with_noun("cell")}, and the heading has {columns.count}",
+    }
+  }
+
+  if cells[columns.name].is_empty() { fail BadLine { reason: "the load has no name" } }
+  loaded = read_weight(cells[columns.loaded], "loaded weight")
+  empty = read_weight(cells[columns.empty], "empty weight")
+  if loaded <= empty {
+    fail BadLine {
+      reason: "loaded weight {loaded.with_commas()} isn't above empty weight {empty.with_commas()}",
+    }
+  }
+
+  moisture = read_percent(cells[columns.moisture], "moisture")
+  dockage = read_percent(cells[columns.dockage], "dockage")
+  Load { loaded, empty, moisture, dockage }
+}
+
+fn read_row(line: Size, text: Str, columns: Columns) -> Row {
+  cells = split_cells(text) catch e {
+    return Row { line, name: "", readings: :impossible(e.reason) }
+  }
+
+  name = cells.get(columns.name) else ""
+  load = read_load(cells, columns) catch e {
+    return Row { line, name, readings: :impossible(e.reason) }
+  }
+
+  Row { line, name, readings: :possible(load) }
+}
+
+// A spreadsheet saves an empty row as a line of commas.
+fn is_empty_row(line: Str) -> Bool { line.bytes.all(byte => byte is ',' | ' ' | '\t') }
+
+// Returns a row for every line after the heading, apart from the empty ones.
+pub fn read(file: [u8]) -> List<Row> {
+  text = file.utf8() else fail BadFile { reason: "the file isn't UTF-8 text" }
+  lines = text.trim_prefix("\u{feff}").lines()
+  heading_at = lines.find_where(line => not is_empty_row(line))
+    else fail BadFile { reason: "the file is empty" }
+
+  columns = read_columns(lines[heading_at]) catch e {
+    fail BadFile { reason: "line {heading_at + 1}: {e.reason}" }
+  }
+
+  var rows = List<Row>()
+  for at in heading_at + 1..lines.size {
+    if not is_empty_row(lines[at]) { rows.push(read_row(at + 1, lines[at], columns)) }
+  }
+
+  rows
+}

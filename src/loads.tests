@@ -1,0 +1,68 @@
+const heading = "load,loaded,empty,moisture,dockage\n"
+const wet_load = Load { loaded: 80_000, empty: 26_000, moisture: 18.5, dockage: 2 }
+
+fn readings_of(line: Str) -> Readings { read("{heading}{line}")[0].readings }
+
+test "a load's readings are read back as they were written" (load: Load) {
+  expect readings_of("A,{load.loaded},{load.empty},{load.moisture},{load.dockage}")
+    == :possible(load)
+}
+
+test "a spreadsheet's file is read, whatever its columns' order" {
+  file = "\u{feff}\r\nDockage, Farm ,EMPTY,Loaded,Moisture, Load\r\n,,,,,\r\n"
+    + "2%,Hill,\"26,000\", 80000 ,18.50%,\"Ng, 7\"\r\n"
+  expect read(file) == [Row { line: 4, name: "Ng, 7", readings: :possible(wet_load) }]
+}
+
+test "a weight has to be whole pounds that a truck could weigh" {
+  cell = each("", "0", "-5", "1000001", "99999999999999999999", "800.5", "800,5", "8O000", "1e5")
+  reason = "\"{cell}\" isn't whole pounds from 1 to 1,000,000"
+  expect readings_of("A,\"{cell}\",1,15,1") == :impossible("loaded weight {reason}")
+  expect readings_of("A,9000,\"{cell}\",15,1") == :impossible("empty weight {reason}")
+}
+
+test "a percentage has to be from 0 to 100, and is never rounded" {
+  cell = each("", "%", "-0.1", "100.0001", "15.00001", "15,5", "wet", "NaN")
+  reason = "\"{cell}\" isn't a percentage from 0 to 100, with up to 4 decimals"
+  expect readings_of("A,2,1,\"{cell}\",1") == :impossible("moisture {reason}")
+  expect readings_of("A,2,1,15,\"{cell}\"") == :impossible("dockage {reason}")
+}
+
+test "readings at the limits are possible" {
+  expect readings_of("A,1000000,1,100,0")
+    == :possible(Load { loaded: 1_000_000, empty: 1, moisture: 100, dockage: 0 })
+}
+
+test "a truck has to be heavier loaded than empty" {
+  expect readings_of("A,26000,80000,15,1")
+    == :impossible("loaded weight 26,000 isn't above empty weight 80,000")
+  expect readings_of("A,500,500,15,1")
+    == :impossible("loaded weight 500 isn't above empty weight 500")
+}
+
+test "a line needs a name, and a cell for each heading" {
+  expect readings_of(",80000,26000,15,1") == :impossible("the load has no name")
+  expect readings_of("A") == :impossible("the line has 1 cell, and the heading has 5")
+  expect readings_of("A,80,000,26,000,15,1")
+    == :impossible("the line has 7 cells, and the heading has 5")
+}
+
+test "stray quotes don't swallow the loads between them" {
+  rows = read("{heading}\",2,1,15,1\nB,80000,26000,18.5,2\n\",2,1,15,1\n")
+  unclosed = Readings.impossible("a quote isn't closed")
+  expect rows.map(row => row.readings) == [unclosed, :possible(wet_load), unclosed]
+}
+
+test "a file needs text, and each heading once" {
+  expect read([0xff]) fails BadFile { reason: "the file isn't UTF-8 text" }
+  expect read(" \n") fails BadFile { reason: "the file is empty" }
+  expect read("load,loaded,empty,moisture\n") fails BadFile {
+    reason: "line 1: there's no column headed dockage",
+  }
+
+  expect read("\nEmpty,{heading}") fails BadFile {
+    reason: "line 2: more than one column is headed empty",
+  }
+
+  expect read(heading).is_empty()
+}
