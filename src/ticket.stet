@@ -1,0 +1,91 @@
+// Lays out the ticket, with the working beside each figure so that it can be checked by hand.
+import printf
+import ./grain { Deduction, Load, Settlement, Step, Terms }
+import ./loads { Row }
+
+// `refusals` has a message for each load that the ticket shows as refused.
+pub data Ticket { text: Text, refusals: List<Text> }
+
+table label(deduction: Deduction) -> Str {
+  :dockage  => "Dockage"
+  :moisture => "Moisture shrink"
+  :handling => "Handling loss"
+}
+
+fn short<D: Decimal>(number: D) -> Text { number.text().without_trailing_zeros() }
+
+fn figure_line(title: Str, figure: Str, unit: Str, working: Str) -> Text {
+  line = "  {title.pad_end(16)}{figure.pad_start(12)} {unit}"
+  if working.is_empty() { "{line}\n" } else { "{line}   {working}\n" }
+}
+
+fn pounds_line(title: Str, pounds: Int, working: Str = "") -> Text {
+  figure_line(title, pounds.with_commas(), "lb", working)
+}
+
+fn terms_section(terms: Terms) -> Text {
+  order = terms.order.map(deduction => deduction.name).join(", ")
+  """
+    GRAIN TICKET
+    Standard moisture {short(terms.standard)}%, shrink {short(terms.shrink_per_point)}% a point
+    Handling loss {short(terms.handling)}%, {short(terms.pounds_per_bushel)} lb a bushel
+    Order of deductions: {order}
+    Rounded to the nearest pound and 0.01 bushel, with halves going up
+
+    """
+}
+
+fn step_working(step: Step, load: Load, terms: Terms) -> Text {
+  share = "{short(step.rate)}% of {step.base.with_commas()}"
+  if step.deduction is not :moisture { return share }
+
+  points = grain.points_over_standard(load, terms)
+  if points == 0 { return "not above the standard" }
+  "{share} ({short(points)} over x {short(terms.shrink_per_point)}%)"
+}
+
+fn settled_lines(load: Load, settlement: Settlement, terms: Terms) -> Text {
+  var text = "  Moisture {short(load.moisture)}%, dockage {short(load.dockage)}%\n"
+  text += pounds_line("Loaded", load.loaded)
+  text += pounds_line("Empty", load.empty)
+  text += pounds_line("Delivered", settlement.delivered)
+  for step in settlement.steps {
+    text += pounds_line(label(step.deduction), step.pounds, step_working(step, load, terms))
+  }
+
+  text += pounds_line("Payable weight", settlement.payable)
+  division = "{settlement.payable.with_commas()} / {short(terms.pounds_per_bushel)}"
+  text + figure_line("Payable bushels", settlement.bushels.text().with_commas(), "bu", division)
+}
+
+fn row_title(row: Row) -> Text {
+  if row.name.is_empty() { return "Line {row.line}" }
+  "Load {printf.replace_control_chars(row.name)} (line {row.line})"
+}
+
+fn Ticket.refuse(edit self, row: Row, reason: Str) {
+  shown = printf.replace_control_chars(reason)
+  @text += "  REFUSED: {shown}\n"
+  @refusals.push("{row_title(row)}: {shown}")
+}
+
+fn Ticket.add(edit self, row: Row, terms: Terms) {
+  @text += "\n{row_title(row)}\n"
+  match row.readings {
+    :impossible(reason) => @refuse(row, reason)
+    :possible(load) => {
+      settlement = grain.settle(load, terms) catch grain.TooWet {} {
+        @refuse(row, "at {short(load.moisture)}% moisture, shrink would be more than the load")
+        return
+      }
+
+      @text += settled_lines(load, settlement, terms)
+    }
+  }
+}
+
+pub fn write(rows: [Row], terms: Terms) -> Ticket {
+  var ticket = Ticket { text: terms_section(terms), refusals: [] }
+  for row in rows { ticket.add(row, terms) }
+  ticket
+}

@@ -1,0 +1,69 @@
+const corn = Terms {
+  standard: 15,
+  shrink_per_point: 1.4,
+  handling: 0.5,
+  pounds_per_bushel: 56,
+  order: [:dockage, :moisture, :handling],
+}
+
+fn ticket_for(lines: Str) -> Ticket {
+  write(loads.read("load,loaded,empty,moisture,dockage\n{lines}"), corn)
+}
+
+test "a ticket shows the terms, and the working for each load" {
+  ticket = ticket_for("101,80000,26000,18.5,2\n102,61240,24180,13.9,0.8\n")
+  expect ticket.refusals.is_empty()
+  expect ticket.text == """
+    GRAIN TICKET
+    Standard moisture 15%, shrink 1.4% a point
+    Handling loss 0.5%, 56 lb a bushel
+    Order of deductions: dockage, moisture, handling
+    Rounded to the nearest pound and 0.01 bushel, with halves going up
+
+    Load 101 (line 2)
+      Moisture 18.5%, dockage 2%
+      Loaded                80,000 lb
+      Empty                 26,000 lb
+      Delivered             54,000 lb
+      Dockage                1,080 lb   2% of 54,000
+      Moisture shrink        2,593 lb   4.9% of 52,920 (3.5 over x 1.4%)
+      Handling loss            252 lb   0.5% of 50,327
+      Payable weight        50,075 lb
+      Payable bushels       894.20 bu   50,075 / 56
+
+    Load 102 (line 3)
+      Moisture 13.9%, dockage 0.8%
+      Loaded                61,240 lb
+      Empty                 24,180 lb
+      Delivered             37,060 lb
+      Dockage                  296 lb   0.8% of 37,060
+      Moisture shrink            0 lb   not above the standard
+      Handling loss            184 lb   0.5% of 36,764
+      Payable weight        36,580 lb
+      Payable bushels       653.21 bu   36,580 / 56
+
+    """
+}
+
+test "a refused load keeps its place, and has no figures" {
+  ticket = ticket_for("A,80000,26000,90,2\n,2,1,15,0\nC,80000,26000,18.5,2\n")
+  expect ticket.text.contains("""
+    Load A (line 2)
+      REFUSED: at 90% moisture, shrink would be more than the load
+
+    Line 3
+      REFUSED: the load has no name
+
+    Load C (line 4)
+    """)
+  expect ticket.refusals == [
+    "Load A (line 2): at 90% moisture, shrink would be more than the load",
+    "Line 3: the load has no name",
+  ]
+}
+
+test "a cell can't send control codes to the terminal" {
+  ticket = ticket_for("A\u{1b}[2J,2,1,15,0\nB,\u{1b}[2J,1,15,0\n")
+  expect ticket.text.count("\u{fffd}[2J") == 2
+  expect not ticket.text.contains("\u{1b}")
+}
