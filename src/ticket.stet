@@ -1,10 +1,28 @@
 // Lays out the ticket, with the working beside each figure so that it can be checked by hand.
 import printf
-import ./grain { Deduction, Load, Settlement, Step, Terms }
+import ./grain { Bushels, Deduction, Load, Settlement, Step, Terms }
 import ./loads { Row }
 
 // `refusals` has a message for each load that the ticket shows as refused.
 pub data Ticket { text: Text, refusals: List<Text> }
+
+// Sums of the loads' printed figures. `deducted` is in the stated order.
+type Totals {
+  loads: Int = 0,
+  delivered: Int = 0,
+  deducted: [Int; 3] = [0, 0, 0],
+  payable: Int = 0,
+  bushels: Bushels = 0,
+}
+  claim @deducted[0] + @deducted[1] + @deducted[2] + @payable == @delivered
+
+fn Totals.add(edit self, settlement: Settlement) {
+  @loads += 1
+  @delivered += settlement.delivered
+  for at, step in settlement.steps { @deducted[at] += step.pounds }
+  @payable += settlement.payable
+  @bushels += settlement.bushels
+}
 
 table label(deduction: Deduction) -> Str {
   :dockage  => "Dockage"
@@ -21,6 +39,10 @@ fn figure_line(title: Str, figure: Str, unit: Str, working: Str) -> Text {
 
 fn pounds_line(title: Str, pounds: Int, working: Str = "") -> Text {
   figure_line(title, pounds.with_commas(), "lb", working)
+}
+
+fn bushels_line(bushels: Bushels, working: Str) -> Text {
+  figure_line("Payable bushels", bushels.text().with_commas(), "bu", working)
 }
 
 fn terms_section(terms: Terms) -> Text {
@@ -55,7 +77,16 @@ fn settled_lines(load: Load, settlement: Settlement, terms: Terms) -> Text {
 
   text += pounds_line("Payable weight", settlement.payable)
   division = "{settlement.payable.with_commas()} / {short(terms.pounds_per_bushel)}"
-  text + figure_line("Payable bushels", settlement.bushels.text().with_commas(), "bu", division)
+  text + bushels_line(settlement.bushels, division)
+}
+
+fn totals_section(totals: Totals, refused: Size, terms: Terms) -> Text {
+  left_out = if refused > 0 { ", leaving out {refused.with_commas()} REFUSED" } else { "" }
+  var text = "\nTotal of {totals.loads.with_noun("load")}{left_out}\n"
+  text += pounds_line("Delivered", totals.delivered)
+  for at, deduction in terms.order { text += pounds_line(label(deduction), totals.deducted[at]) }
+  text += pounds_line("Payable weight", totals.payable)
+  text + bushels_line(totals.bushels, "the sum of the loads' bushels")
 }
 
 fn row_title(row: Row) -> Text {
@@ -69,7 +100,7 @@ fn Ticket.refuse(edit self, row: Row, reason: Str) {
   @refusals.push("{row_title(row)}: {shown}")
 }
 
-fn Ticket.add(edit self, row: Row, terms: Terms) {
+fn Ticket.add(edit self, row: Row, terms: Terms, edit totals: Totals) {
   @text += "\n{row_title(row)}\n"
   match row.readings {
     :impossible(reason) => @refuse(row, reason)
@@ -80,12 +111,14 @@ fn Ticket.add(edit self, row: Row, terms: Terms) {
       }
 
       @text += settled_lines(load, settlement, terms)
+      totals.add(settlement)
     }
   }
 }
 
 pub fn write(rows: [Row], terms: Terms) -> Ticket {
-  var ticket = Ticket { text: terms_section(terms), refusals: [] }
-  for row in rows { ticket.add(row, terms) }
+  var ticket = Ticket { text: terms_section(terms), refusals: [] }, totals = Totals {}
+  for row in rows { ticket.add(row, terms, edit totals) }
+  ticket.text += totals_section(totals, ticket.refusals.size, terms)
   ticket
 }

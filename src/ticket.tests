@@ -42,6 +42,14 @@ test "a ticket shows the terms, and the working for each load" {
       Payable weight        36,580 lb
       Payable bushels       653.21 bu   36,580 / 56
 
+    Total of 2 loads
+      Delivered             91,060 lb
+      Dockage                1,376 lb
+      Moisture shrink        2,593 lb
+      Handling loss            436 lb
+      Payable weight        86,655 lb
+      Payable bushels     1,547.41 bu   the sum of the loads' bushels
+
     """
 }
 
@@ -60,6 +68,17 @@ test "a refused load keeps its place, and has no figures" {
     "Load A (line 2): at 90% moisture, shrink would be more than the load",
     "Line 3: the load has no name",
   ]
+}
+
+test "the total says how many refused loads it leaves out" {
+  expect ticket_for("A,80000,26000,90,2\nB,80000,26000,18.5,2\n").text
+    .contains("Total of 1 load, leaving out 1 REFUSED\n  Delivered             54,000 lb\n")
+  expect ticket_for("").text.contains("Total of 0 loads\n")
+}
+
+test "the total adds the printed bushels, and doesn't round again" {
+  // Each pound is 0.02 bushels, though three together would be 0.05.
+  expect ticket_for("A,2,1,15,0\n".repeat(3)).text.contains(" 0.06 bu   the sum")
 }
 
 test "a cell can't send control codes to the terminal" {
