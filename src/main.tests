@@ -74,3 +74,112 @@ test "a reader that goes away ends the tool with 141" with scenarios {
     expect process.wait_for_exit(1m) == 141
   })
 }
+
+// The rest checks printed tickets as a farmer would, from SPEC.md's words and with none of the
+// program's code. A percentage is a count of hundredths here.
+type Hundredths = Int where 0 <= it <= 10_000
+type Weight = Int where 1 <= it <= 500_000
+type BushelWeight = Int where 1 <= it <= 10_000
+type ShrinkRate = Int where 0 <= it <= 300  // Higher rates would only refuse more of the loads.
+type Truck { empty: Weight, grain: Weight, moisture: Hundredths, dockage: Hundredths }
+
+type Buyer {
+  standard: Hundredths,
+  shrink: ShrinkRate,
+  handling: Hundredths,
+  per_bushel: BushelWeight,
+  order: AnyOrder,
+}
+
+table AnyOrder | words: Str {
+  dmh          | "dockage,moisture,handling"
+  dhm          | "dockage,handling,moisture"
+  mdh          | "moisture,dockage,handling"
+  mhd          | "moisture,handling,dockage"
+  hdm          | "handling,dockage,moisture"
+  hmd          | "handling,moisture,dockage"
+}
+
+fn written(hundredths: Int) -> Text { "{hundredths / 100}.{(hundredths % 100).zero_pad(2)}" }
+
+fn divide_to_nearest(numerator: Int, denominator: Int) -> Int {
+  numerator / denominator + if 2 * (numerator % denominator) >= denominator { 1 } else { 0 }
+}
+
+// A line's first word in lower case, and its figure. Bushels are in hundredths.
+type Figure = (Text, Int)
+
+// Returns the figures from Delivered on, or none for a load that has to be refused.
+fn figures_by_hand(truck: Truck, buyer: Buyer) -> List<Figure>? {
+  var figures: List<Figure> = [("delivered", truck.grain)], left: Int = truck.grain
+  for word in buyer.order.words.split(',') {
+    var millionths = 0
+    if word == "dockage" { millionths = truck.dockage * 100 }
+    if word == "handling" { millionths = buyer.handling * 100 }
+    if word == "moisture" and truck.moisture > buyer.standard {
+      millionths = (truck.moisture - buyer.standard) * buyer.shrink
+    }
+
+    if millionths > 1_000_000 { return none }
+    pounds = divide_to_nearest(left * millionths, 1_000_000)
+    figures.push((word, pounds))
+    left -= pounds
+  }
+
+  figures.push(("payable", left))
+  figures.push(("payable", divide_to_nearest(left * 10_000, buyer.per_bushel)))
+  figures
+}
+
+fn printed_figures(section: Str) -> List<Figure> {
+  section.lines().filter_map(line => {
+    words = line.words().list()
+    unit_at = try words.find_where(word => word == "lb" or word == "bu")
+    digits = words[unit_at - 1].replace(",", "").replace(".", "")
+    some((words[0].lower_ascii(), digits.to_int() else panic("a figure is a number")))
+  })
+}
+
+fn expect_to_add_back(figures: [Figure]) {
+  expect figures[1..5].sum(figure => figure.1) == figures[0].1
+}
+
+test "a printed ticket checks out by hand" (trucks: List<Truck>, buyer: Buyer) with scenarios {
+  var input = Text(heading)
+  for at, truck in trucks {
+    input += "T{at},{truck.empty + truck.grain},{truck.empty},"
+    input += "{written(truck.moisture)},{written(truck.dockage)}\n"
+  }
+
+  arguments = "- --standard {written(buyer.standard)} --shrink {written(buyer.shrink)} "
+    + "--handling {written(buyer.handling)} --pounds-per-bushel {written(buyer.per_bushel)} "
+    + "--order {buyer.order.words}"
+  with_tool(() => {
+    result = run_command(arguments, input: input)
+    sections = result.stdout.split_text("\n\n").list()
+    expect sections.size == trucks.size + 2
+
+    var sums = [0; 6], refused = 0
+    for at, truck in trucks {
+      section = sections[at + 1]
+      expect section.starts_with("Load T{at} (line {at + 2})\n")
+      printed = printed_figures(section)
+      expected = figures_by_hand(truck, buyer) else {
+        expect section.contains("REFUSED") and printed.is_empty()
+        refused += 1
+        continue
+      }
+
+      expect printed[0].1 == truck.empty + truck.grain and printed[1].1 == truck.empty
+      expect printed[2..] == expected
+      expect_to_add_back(printed[2..])
+      for row, figure in expected { sums[row] += figure.1 }
+    }
+
+    totals = printed_figures(sections[trucks.size + 1])
+    expect totals.map(figure => figure.1) == sums
+    expect_to_add_back(totals)
+    expect result.stderr.lines().size == refused
+    expect result.exit_code == if refused > 0 { 1 } else { 0 }
+  })
+}
