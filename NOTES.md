@@ -17,3 +17,19 @@
 5. Nobody is paid for more than they delivered or for less than nothing, and wetter or dirtier
    grain never pays better.
 6. An impossible reading is never paid on, and no load goes missing from the ticket unannounced.
+
+## Other rules that a user would notice
+- The file is UTF-8, with commas between cells. Its headings may be in any order and any case.
+  Other columns are ignored, so the terms can't vary from load to load.
+- Blank lines, and lines of only commas, are skipped. A file with only headings gives zero totals.
+- A quoted cell can't span lines, so that a stray quote can't hide a load.
+- A line that has no load name, or more or fewer cells than the heading, is refused.
+- A load's name is only a label, such as a truck's number. Two loads with one name are both paid.
+- In the file, a weight may have thousands commas if it's quoted, and a reading may end in %.
+- A percentage has up to 4 decimals, and the pounds per bushel up to 2. More are refused, and never
+  rounded.
+- An option that's given twice is an error.
+- Deductions may take a whole load, which is then paid 0 bushels.
+- The total bushels are the sum of the loads' printed bushels, and aren't worked out again from the
+  total weight.
+- Each refusal is repeated on standard error. Control characters from the file print as U+FFFD.
