@@ -55,7 +55,7 @@ For every load and all terms that the program accepts (src/grain.stet):
   left, to the nearest pound. Bushels are the payable weight over the pounds per bushel, to the
   nearest hundredth.
 - Grain at or below the standard has no shrink, and is paid just as if it were at the standard.
-- A load that's lighter, wetter or dirtier is never paid more.
+- Other things being equal, a lighter, wetter or dirtier load is never paid more.
 - The arithmetic of a load never crashes, and refuses it only if shrink would be more than 100%.
 
 The total deductions and total payable weight also add up to the total delivered (src/ticket.stet).

@@ -167,5 +167,6 @@ proof fn worse_step_leaves_no_more(better: Step, worse: Step) {
 
   claim worse.base - worse.pounds <= better.base - better.pounds
 
+  // The worse step leaves no more before rounding, and rounding both alike can't reverse that.
   prove worse.base * (whole - worse.rate.units) <= better.base * (whole - better.rate.units)
 }
