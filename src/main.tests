@@ -76,20 +76,23 @@ test "a reader that goes away ends the tool with 141" with scenarios {
 }
 
 // The rest checks printed tickets as a farmer would, from SPEC.md's words and with none of the
-// program's code. A percentage is a count of hundredths here.
-type Hundredths = Int where 0 <= it <= 10_000
+// program's code. A percentage is a count of ten-thousandths here, and a rate is a count of
+// hundred-millionths, so that it can hold one percentage times another.
+type AnyPercent = Int where 0 <= it <= 1_000_000
 type Weight = Int where 1 <= it <= 500_000
 type BushelWeight = Int where 1 <= it <= 10_000
-type ShrinkRate = Int where 0 <= it <= 300  // Higher rates would only refuse more of the loads.
-type Truck { empty: Weight, grain: Weight, moisture: Hundredths, dockage: Hundredths }
+type ShrinkRate = Int where 0 <= it <= 30_000  // Higher rates would only refuse more of the loads.
+type Truck { empty: Weight, grain: Weight, moisture: AnyPercent, dockage: AnyPercent }
 
 type Buyer {
-  standard: Hundredths,
+  standard: AnyPercent,
   shrink: ShrinkRate,
-  handling: Hundredths,
+  handling: AnyPercent,
   per_bushel: BushelWeight,
   order: AnyOrder,
 }
+
+const whole_load = 10_000_000_000  // 100%, as a rate
 
 table AnyOrder | words: Str {
   dmh          | "dockage,moisture,handling"
@@ -100,7 +103,10 @@ table AnyOrder | words: Str {
   hmd          | "handling,moisture,dockage"
 }
 
-fn written(hundredths: Int) -> Text { "{hundredths / 100}.{(hundredths % 100).zero_pad(2)}" }
+fn written(units: Int, places: Int = 4) -> Text {
+  digits = units.zero_pad(places + 1)
+  "{digits[..digits.size - places]}.{digits[digits.size - places..]}"
+}
 
 fn divide_to_nearest(numerator: Int, denominator: Int) -> Int {
   numerator / denominator + if 2 * (numerator % denominator) >= denominator { 1 } else { 0 }
@@ -113,15 +119,15 @@ type Figure = (Text, Int)
 fn figures_by_hand(truck: Truck, buyer: Buyer) -> List<Figure>? {
   var figures: List<Figure> = [("delivered", truck.grain)], left: Int = truck.grain
   for word in buyer.order.words.split(',') {
-    var millionths = 0
-    if word == "dockage" { millionths = truck.dockage * 100 }
-    if word == "handling" { millionths = buyer.handling * 100 }
+    var rate = 0
+    if word == "dockage" { rate = truck.dockage * 10_000 }
+    if word == "handling" { rate = buyer.handling * 10_000 }
     if word == "moisture" and truck.moisture > buyer.standard {
-      millionths = (truck.moisture - buyer.standard) * buyer.shrink
+      rate = (truck.moisture - buyer.standard) * buyer.shrink
     }
 
-    if millionths > 1_000_000 { return none }
-    pounds = divide_to_nearest(left * millionths, 1_000_000)
+    if rate > whole_load { return none }
+    pounds = divide_to_nearest(left * rate, whole_load)
     figures.push((word, pounds))
     left -= pounds
   }
@@ -152,7 +158,7 @@ test "a printed ticket checks out by hand" (trucks: List<Truck>, buyer: Buyer) w
   }
 
   arguments = "- --standard {written(buyer.standard)} --shrink {written(buyer.shrink)} "
-    + "--handling {written(buyer.handling)} --pounds-per-bushel {written(buyer.per_bushel)} "
+    + "--handling {written(buyer.handling)} --pounds-per-bushel {written(buyer.per_bushel, 2)} "
     + "--order {buyer.order.words}"
   with_tool(() => {
     result = run_command(arguments, input: input)
