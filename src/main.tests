@@ -89,68 +89,130 @@ type Buyer {
   shrink: ShrinkRate,
   handling: AnyPercent,
   per_bushel: BushelWeight,
-  order: AnyOrder,
 }
 
 const whole_load = 10_000_000_000  // 100%, as a rate
 
-table AnyOrder | words: Str {
-  dmh          | "dockage,moisture,handling"
-  dhm          | "dockage,handling,moisture"
-  mdh          | "moisture,dockage,handling"
-  mhd          | "moisture,handling,dockage"
-  hdm          | "handling,dockage,moisture"
-  hmd          | "handling,moisture,dockage"
-}
+const orders: List<Text> = [
+  "dockage,moisture,handling",
+  "dockage,handling,moisture",
+  "moisture,dockage,handling",
+  "moisture,handling,dockage",
+  "handling,dockage,moisture",
+  "handling,moisture,dockage",
+]
 
 fn written(units: Int, places: Int = 4) -> Text {
   digits = units.zero_pad(places + 1)
   "{digits[..digits.size - places]}.{digits[digits.size - places..]}"
 }
 
+fn shortened(units: Int, places: Int = 4) -> Text {
+  if places == 0 { return "{units}" }
+  if units % 10 == 0 { shortened(units / 10, places - 1) } else { written(units, places) }
+}
+
+fn in_bushels(hundredths: Int) -> Text {
+  "{(hundredths / 100).with_commas()}.{(hundredths % 100).zero_pad(2)} bu"
+}
+
 fn divide_to_nearest(numerator: Int, denominator: Int) -> Int {
   numerator / denominator + if 2 * (numerator % denominator) >= denominator { 1 } else { 0 }
 }
 
-// A line's first word in lower case, and its figure. Bushels are in hundredths.
-type Figure = (Text, Int)
+table title_of(word: Str) -> Str {
+  "dockage"  => "Dockage"
+  "moisture" => "Moisture shrink"
+  else       => "Handling loss"
+}
 
-// Returns the figures from Delivered on, or none for a load that has to be refused.
-fn figures_by_hand(truck: Truck, buyer: Buyer) -> List<Figure>? {
-  var figures: List<Figure> = [("delivered", truck.grain)], left: Int = truck.grain
-  for word in buyer.order.words.split(',') {
-    var rate = 0
-    if word == "dockage" { rate = truck.dockage * 10_000 }
-    if word == "handling" { rate = buyer.handling * 10_000 }
-    if word == "moisture" and truck.moisture > buyer.standard {
-      rate = (truck.moisture - buyer.standard) * buyer.shrink
+fn terms_by_hand(buyer: Buyer, order: Str) -> List<Text> {
+  [
+    "GRAIN TICKET",
+    "Standard moisture {shortened(buyer.standard)}%, shrink {shortened(buyer.shrink)}% a point",
+    "Handling loss {shortened(buyer.handling)}%, {shortened(buyer.per_bushel, 2)} lb a bushel",
+    "Order of deductions: {order.replace(",", ", ")}",
+    "Rounded to the nearest pound and 0.01 bushel, with halves going up",
+  ]
+}
+
+// `figures` are the ones from Delivered on, with the bushels in hundredths.
+type WorkedLoad { lines: List<Text>, figures: List<Int> }
+
+// Returns none for a load that has to be refused.
+fn load_by_hand(truck: Truck, buyer: Buyer, order: Str) -> WorkedLoad? {
+  var lines: List<Text> = [
+    "Moisture {shortened(truck.moisture)}%, dockage {shortened(truck.dockage)}%",
+    "Loaded {(truck.empty + truck.grain).with_commas()} lb",
+    "Empty {truck.empty.with_commas()} lb",
+    "Delivered {truck.grain.with_commas()} lb",
+  ]
+
+  var figures: List<Int> = [truck.grain], left: Int = truck.grain
+  points = max(truck.moisture - buyer.standard, 0)
+  for word in order.split(',') {
+    rate = match word {
+      "dockage" => truck.dockage * 10_000
+      "moisture" => points * buyer.shrink
+      else => buyer.handling * 10_000
     }
 
     if rate > whole_load { return none }
+    share = "{shortened(rate, 8)}% of {left.with_commas()}"
+    working = match word {
+      "moisture" if points == 0 => "not above the standard"
+      "moisture" => "{share} ({shortened(points)} over x {shortened(buyer.shrink)}%)"
+      else => share
+    }
+
     pounds = divide_to_nearest(left * rate, whole_load)
-    figures.push((word, pounds))
+    lines.push("{title_of(word)} {pounds.with_commas()} lb {working}")
+    figures.push(pounds)
     left -= pounds
   }
 
-  figures.push(("payable", left))
-  figures.push(("payable", divide_to_nearest(left * 10_000, buyer.per_bushel)))
-  figures
+  bushels = divide_to_nearest(left * 10_000, buyer.per_bushel)
+  division = "{left.with_commas()} / {shortened(buyer.per_bushel, 2)}"
+  lines.push("Payable weight {left.with_commas()} lb")
+  lines.push("Payable bushels {in_bushels(bushels)} {division}")
+  WorkedLoad { lines, figures: figures + [left, bushels] }
 }
 
-fn printed_figures(section: Str) -> List<Figure> {
-  section.lines().filter_map(line => {
+fn totals_by_hand(paid: [WorkedLoad], refused: Int, order: Str) -> List<Text> {
+  sums = List.filled_by(6, row => paid.sum(load => load.figures[row]))
+  left_out = if refused > 0 { ", leaving out {refused} REFUSED" } else { "" }
+  var lines: List<Text> = [
+    "Total of {paid.size.with_noun("load")}{left_out}",
+    "Delivered {sums[0].with_commas()} lb",
+  ]
+
+  for at, word in order.split(',').list() {
+    lines.push("{title_of(word)} {sums[at + 1].with_commas()} lb")
+  }
+
+  lines.push("Payable weight {sums[4].with_commas()} lb")
+  lines.push("Payable bushels {in_bushels(sums[5])} the sum of the loads' bushels")
+  lines
+}
+
+// A section's lines, with one space between words. ticket.tests checks the columns.
+fn printed_lines(section: Str) -> List<Text> {
+  section.lines().map(line => line.words().list().join(" "))
+}
+
+// This reads only the print, so that it holds even if the arithmetic above is wrong.
+fn expect_to_add_back(section: Str) {
+  weights = section.lines().filter_map(line => {
     words = line.words().list()
-    unit_at = try words.find_where(word => word == "lb" or word == "bu")
-    digits = words[unit_at - 1].replace(",", "").replace(".", "")
-    some((words[0].lower_ascii(), digits.to_int() else panic("a figure is a number")))
+    unit_at = try words.find("lb")
+    words[unit_at - 1].replace(",", "").to_int()
   })
+
+  from_delivered = weights.last_items(5)
+  expect from_delivered[1..].sum() == from_delivered[0]
 }
 
-fn expect_to_add_back(figures: [Figure]) {
-  expect figures[1..5].sum(figure => figure.1) == figures[0].1
-}
-
-test "a printed ticket checks out by hand" (trucks: List<Truck>, buyer: Buyer) with scenarios {
+fn expect_ticket_to_check_out(trucks: [Truck], buyer: Buyer, order: Str) {
   var input = Text(heading)
   for at, truck in trucks {
     input += "T{at},{truck.empty + truck.grain},{truck.empty},"
@@ -159,33 +221,36 @@ test "a printed ticket checks out by hand" (trucks: List<Truck>, buyer: Buyer) w
 
   arguments = "- --standard {written(buyer.standard)} --shrink {written(buyer.shrink)} "
     + "--handling {written(buyer.handling)} --pounds-per-bushel {written(buyer.per_bushel, 2)} "
-    + "--order {buyer.order.words}"
-  with_tool(() => {
-    result = run_command(arguments, input: input)
-    sections = result.stdout.split_text("\n\n").list()
-    expect sections.size == trucks.size + 2
+    + "--order {order}"
+  result = run_command(arguments, input: input)
+  sections = result.stdout.split_text("\n\n").list()
+  expect sections.size == trucks.size + 2
+  expect printed_lines(sections[0]) == terms_by_hand(buyer, order)
 
-    var sums = [0; 6], refused = 0
-    for at, truck in trucks {
-      section = sections[at + 1]
-      expect section.starts_with("Load T{at} (line {at + 2})\n")
-      printed = printed_figures(section)
-      expected = figures_by_hand(truck, buyer) else {
-        expect section.contains("REFUSED") and printed.is_empty()
-        refused += 1
-        continue
-      }
-
-      expect printed[0].1 == truck.empty + truck.grain and printed[1].1 == truck.empty
-      expect printed[2..] == expected
-      expect_to_add_back(printed[2..])
-      for row, figure in expected { sums[row] += figure.1 }
+  var paid = List<WorkedLoad>(), refused = 0
+  for at, truck in trucks {
+    section = sections[at + 1]
+    printed = printed_lines(section)
+    expect printed[0] == "Load T{at} (line {at + 2})"
+    expected = load_by_hand(truck, buyer, order) else {
+      reason = "at {shortened(truck.moisture)}% moisture, shrink would be more than the load"
+      expect printed[1..] == ["REFUSED: {reason}"]
+      refused += 1
+      continue
     }
 
-    totals = printed_figures(sections[trucks.size + 1])
-    expect totals.map(figure => figure.1) == sums
-    expect_to_add_back(totals)
-    expect result.stderr.lines().size == refused
-    expect result.exit_code == if refused > 0 { 1 } else { 0 }
-  })
+    expect printed[1..] == expected.lines
+    expect_to_add_back(section)
+    paid.push(expected)
+  }
+
+  totals = sections[trucks.size + 1]
+  expect printed_lines(totals) == totals_by_hand(paid, refused, order)
+  expect_to_add_back(totals)
+  expect result.stderr.lines().size == refused
+  expect result.exit_code == if refused > 0 { 1 } else { 0 }
+}
+
+test "a printed ticket checks out by hand" (trucks: List<Truck>, buyer: Buyer) with scenarios {
+  with_tool(() => for order in orders { expect_ticket_to_check_out(trucks, buyer, order) })
 }
