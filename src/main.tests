@@ -91,6 +91,34 @@ type Buyer {
   per_bushel: BushelWeight,
 }
 
+// What can go wrong with a truck's line.
+type Slip =
+  | weights_swapped
+  | no_grain
+  | too_heavy
+  | no_empty_weight
+  | part_of_a_pound
+  | moisture_over_100
+  | five_decimals
+  | negative_dockage
+  | no_dockage
+  | no_name
+  | missing_cell
+  | extra_cell
+  | unclosed_quote
+  | two_loads_joined_by_cr
+
+table Blank | text: Str {
+  nothing   | ""
+  spaces    | " \t "
+  commas    | ",,,,"
+  both      | " , ,"
+}
+
+type Name = ann | bo | cy  // With only three, loads often share a name.
+type Line = load(Name, Truck) | spoiled(Name, Truck, Slip) | blank(Blank)
+type LoadFile { above_heading: List<Blank>, lines: List<Line>, has_crlf: Bool, ends_line: Bool }
+
 const whole_load = 10_000_000_000  // 100%, as a rate
 
 const orders: List<Text> = [
@@ -124,6 +152,67 @@ table title_of(word: Str) -> Str {
   "dockage"  => "Dockage"
   "moisture" => "Moisture shrink"
   else       => "Handling loss"
+}
+
+fn cells_of(name: Name, truck: Truck) -> List<Text> {
+  loaded = truck.empty + truck.grain
+  [name.name, "{loaded}", "{truck.empty}", written(truck.moisture), written(truck.dockage)]
+}
+
+// Returns a truck's line with a slip in it, and the reason that it has to be refused for.
+fn spoil(name: Name, truck: Truck, slip: Slip) -> (Text, Text) {
+  not_pounds = "isn't whole pounds from 1 to 1,000,000"
+  not_percent = "isn't a percentage from 0 to 100, with up to 4 decimals"
+  loaded = (truck.empty + truck.grain).with_commas()
+  empty = truck.empty.with_commas()
+
+  var cells = cells_of(name, truck)
+  match slip {
+    :weights_swapped => cells.swap(1, 2)
+    :no_grain => cells[1] = cells[2]
+    :too_heavy => cells[1] = "{1_000_000 + truck.grain}"
+    :no_empty_weight => cells[2] = "0"
+    :part_of_a_pound => cells[2] += ".5"
+    :moisture_over_100 => cells[3] = written(1_000_001 + truck.moisture)
+    :five_decimals => cells[3] += "1"
+    :negative_dockage => cells[4] = "-{written(truck.dockage + 1)}"
+    :no_dockage => cells[4] = ""
+    :no_name => cells[0] = " "
+    :missing_cell => cells.truncate(4)
+    :extra_cell => cells.push("")
+    :unclosed_quote => cells[0] = "\"{cells[0]}"
+    :two_loads_joined_by_cr => cells[4] += "\r{cells_of(name, truck).join(",")}"
+  }
+
+  reason: Text = match slip {
+    :weights_swapped => "loaded weight {empty} isn't above empty weight {loaded}"
+    :no_grain => "loaded weight {empty} isn't above empty weight {empty}"
+    :too_heavy => "loaded weight \"{cells[1]}\" {not_pounds}"
+    :no_empty_weight | :part_of_a_pound => "empty weight \"{cells[2]}\" {not_pounds}"
+    :moisture_over_100 | :five_decimals => "moisture \"{cells[3]}\" {not_percent}"
+    :negative_dockage | :no_dockage => "dockage \"{cells[4]}\" {not_percent}"
+    :no_name => "the load has no name"
+    :missing_cell | :extra_cell => "the line has {cells.size} cells, and the heading has 5"
+    :unclosed_quote => "a quote isn't closed"
+    :two_loads_joined_by_cr => "a CR isn't followed by an LF"
+  }
+
+  (cells.join(","), reason)
+}
+
+fn LoadFile.text(self) -> Text {
+  var lines = @above_heading.map(blank => Text(blank.text))
+  lines.push(heading.trim())
+  for line in @lines {
+    lines.push(match line {
+      :load(name, truck) => cells_of(name, truck).join(",")
+      :spoiled(name, truck, slip) => spoil(name, truck, slip).0
+      :blank(blank) => blank.text
+    })
+  }
+
+  if @ends_line { lines.push("") }
+  lines.join(if @has_crlf { "\r\n" } else { "\n" })
 }
 
 fn terms_by_hand(buyer: Buyer, order: Str) -> List<Text> {
@@ -212,45 +301,82 @@ fn expect_to_add_back(section: Str) {
   expect from_delivered[1..].sum() == from_delivered[0]
 }
 
-fn expect_ticket_to_check_out(trucks: [Truck], buyer: Buyer, order: Str) {
-  var input = Text(heading)
-  for at, truck in trucks {
-    input += "T{at},{truck.empty + truck.grain},{truck.empty},"
-    input += "{written(truck.moisture)},{written(truck.dockage)}\n"
-  }
+type Verdict = paid(WorkedLoad) | refused(reason: Text)
 
+// Returns a line's title and what becomes of it, or none if it gets no place on the ticket.
+fn line_by_hand(line: Line, number: Int, buyer: Buyer, order: Str) -> (Text, Verdict)? {
+  match line {
+    :blank(_) => none
+    :spoiled(name, truck, slip) => {
+      is_nameless = slip is :no_name | :unclosed_quote | :two_loads_joined_by_cr
+      title = if is_nameless { "Line {number}" } else { "Load {name} (line {number})" }
+      (title, :refused(spoil(name, truck, slip).1))
+    }
+    :load(name, truck) => {
+      title = "Load {name} (line {number})"
+      if load_by_hand(truck, buyer, order) is some(worked) { return (title, :paid(worked)) }
+      reason = "at {shortened(truck.moisture)}% moisture, shrink would be more than the load"
+      (title, :refused(reason))
+    }
+  }
+}
+
+fn expect_ticket_to_check_out(file: LoadFile, buyer: Buyer, order: Str) {
   arguments = "- --standard {written(buyer.standard)} --shrink {written(buyer.shrink)} "
     + "--handling {written(buyer.handling)} --pounds-per-bushel {written(buyer.per_bushel, 2)} "
     + "--order {order}"
-  result = run_command(arguments, input: input)
+  result = run_command(arguments, input: file.text())
   sections = result.stdout.split_text("\n\n").list()
-  expect sections.size == trucks.size + 2
+  expect sections.size == file.lines.count(line => line is not :blank(_)) + 2
   expect printed_lines(sections[0]) == terms_by_hand(buyer, order)
 
-  var paid = List<WorkedLoad>(), refused = 0
-  for at, truck in trucks {
-    section = sections[at + 1]
+  var paid = List<WorkedLoad>(), refusals = List<Text>()
+  for at, line in file.lines {
+    number = file.above_heading.size + 2 + at
+    (title, verdict) = line_by_hand(line, number, buyer, order) else continue
+    section = sections[1 + paid.size + refusals.size]
     printed = printed_lines(section)
-    expect printed[0] == "Load T{at} (line {at + 2})"
-    expected = load_by_hand(truck, buyer, order) else {
-      reason = "at {shortened(truck.moisture)}% moisture, shrink would be more than the load"
-      expect printed[1..] == ["REFUSED: {reason}"]
-      refused += 1
-      continue
+    expect printed[0] == title
+    match verdict {
+      :paid(worked) => {
+        expect printed[1..] == worked.lines
+        expect_to_add_back(section)
+        paid.push(worked)
+      }
+      :refused(reason) => {
+        expect printed[1..] == ["REFUSED: {reason}"]
+        refusals.push("grain-ticket: {title}: {reason}\n")
+      }
     }
-
-    expect printed[1..] == expected.lines
-    expect_to_add_back(section)
-    paid.push(expected)
   }
 
-  totals = sections[trucks.size + 1]
-  expect printed_lines(totals) == totals_by_hand(paid, refused, order)
+  totals = sections[sections.size - 1]
+  expect printed_lines(totals) == totals_by_hand(paid, refusals.size, order)
   expect_to_add_back(totals)
-  expect result.stderr.lines().size == refused
-  expect result.exit_code == if refused > 0 { 1 } else { 0 }
+  expect result.stderr == refusals.join("")
+  expect result.exit_code == if refusals.is_empty() { 0 } else { 1 }
 }
 
-test "a printed ticket checks out by hand" (trucks: List<Truck>, buyer: Buyer) with scenarios {
-  with_tool(() => for order in orders { expect_ticket_to_check_out(trucks, buyer, order) })
+test "a printed ticket checks out by hand" (file: LoadFile, buyer: Buyer) with scenarios {
+  with_tool(() => for order in orders { expect_ticket_to_check_out(file, buyer, order) })
+}
+
+// Generated files may miss a kind of line, so this one has them all.
+test "each kind of slip is refused, and the loads around it are paid" with scenarios {
+  buyer = Buyer { standard: 150_001, shrink: 14_003, handling: 5007, per_bushel: 5601 }
+  truck = Truck { empty: 26_000, grain: 54_000, moisture: 185_432, dockage: 21_234 }
+  var lines: List<Line> = [:load(:ann, Truck { ..truck, moisture: 900_000 })]
+  for slip in Slip.all { lines += [:spoiled(:bo, truck, slip), :load(:bo, truck)] }
+  for blank in Blank.all {
+    lines += [:blank(blank), :load(:cy, Truck { ..truck, moisture: 0 })]
+  }
+
+  file = LoadFile {
+    above_heading: Blank.all,
+    lines,
+    has_crlf: each(false, true),
+    ends_line: each(false, true),
+  }
+
+  with_tool(() => for order in orders { expect_ticket_to_check_out(file, buyer, order) })
 }
