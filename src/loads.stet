@@ -103,12 +103,42 @@ fn read_row(line: Size, text: Str, columns: Columns) -> Row {
 }
 
 // A spreadsheet saves an empty row as a line of commas.
-fn is_empty_row(line: Str) -> Bool { line.bytes.all(byte => byte is ',' | ' ' | '\t') }
+fn is_empty_row(line: Str) -> Bool {
+  claim result == not is_filled(line)
 
-// Returns a row for every line after the heading, apart from the empty ones.
-pub fn read(file: [u8]) -> List<Row> {
-  text = file.utf8() else fail BadFile { reason: "the file isn't UTF-8 text" }
-  lines = text.trim_prefix("\u{feff}").lines()
+  line.bytes.all(byte => byte is ',' | ' ' | '\t')
+}
+
+// Whether a line has anything on it but commas, spaces and tabs.
+spec fn is_filled(line: [u8]) -> Bool {
+  any byte in line { byte != ',' and byte != ' ' and byte != '\t' }
+}
+
+// The numbers of the filled lines from `first` to `last`. Lines are numbered from 1.
+spec fn filled_lines(lines: [Str], first: Int, last: Int) -> [Int] {
+  range_list(first, last + 1)
+    .filter(number => lines.get(number - 1) is some(line) and is_filled(line))
+}
+
+fn read_rows(lines: [Str]) -> List<Row> {
+  spec heading = lines.find_where(line => is_filled(line))
+
+  // Nothing after the heading can stop the file from being read.
+  claim succeeds == (heading is some(top) and read_columns(lines[top]) succeeds)
+
+  // Each filled line after the heading gives one row, in order, and no other line gives any.
+  claim if succeeds {
+    heading is some(top)
+      and result.map(row => Int(row.line)) == filled_lines(lines, top + 2, lines.size)
+  }
+
+  // A row is read from its own line, under that heading.
+  claim if succeeds {
+    heading is some(top) and every row in result {
+      row == read_row(row.line, lines[row.line - 1], read_columns(lines[top]))
+    }
+  }
+
   heading_at = lines.find_where(line => not is_empty_row(line))
     else fail BadFile { reason: "the file is empty" }
 
@@ -118,8 +148,24 @@ pub fn read(file: [u8]) -> List<Row> {
 
   var rows = List<Row>()
   for at in heading_at + 1..lines.size {
+    invariant rows.map(row => Int(row.line)) == filled_lines(lines, heading_at + 2, at)
+    invariant every row in rows {
+      1 <= row.line <= lines.size and row == read_row(row.line, lines[row.line - 1], columns)
+    }
+
     if not is_empty_row(lines[at]) { rows.push(read_row(at + 1, lines[at], columns)) }
   }
 
   rows
+}
+
+// Returns a row for every line after the heading, apart from the empty ones.
+pub fn read(file: [u8]) -> List<Row> {
+  claim succeeds == (file.utf8() is some(text) and read_rows(text.lines()) succeeds)
+  claim if succeeds {
+    file.utf8() is some(text) and result == read_rows(text.lines())
+  }
+
+  text = file.utf8() else fail BadFile { reason: "the file isn't UTF-8 text" }
+  read_rows(text.lines())  // This drops a byte-order mark.
 }
