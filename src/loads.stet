@@ -15,6 +15,7 @@ type BadLine { reason: Text }
 
 // Where each column is, and how many there are.
 type Columns { count: Size, name: Size, loaded: Size, empty: Size, moisture: Size, dockage: Size }
+  claim every at in [@name, @loaded, @empty, @moisture, @dockage] { at < @count }
 
 // Each line is split by itself. If a quoted cell could span lines, two stray quotes, such as ditto
 // marks, would swallow the loads between them.
@@ -35,7 +36,25 @@ fn find_column(headings: [Text], wanted: Str) -> Size {
   at
 }
 
+// Whether the column at `at` has this heading, and no other column does.
+spec fn is_headed(headings: [Text], at: Int, wanted: Str) -> Bool {
+  0 <= at < headings.size
+    and headings[at].equals_no_case_ascii(wanted)
+    and headings.count(heading => heading.equals_no_case_ascii(wanted)) == 1
+}
+
 fn read_columns(line: Str) -> Columns {
+  // No reading is taken from another's column.
+  claim if succeeds {
+    cells = split_cells(line)
+    result.count == cells.size
+      and is_headed(cells, result.name, "load")
+      and is_headed(cells, result.loaded, "loaded")
+      and is_headed(cells, result.empty, "empty")
+      and is_headed(cells, result.moisture, "moisture")
+      and is_headed(cells, result.dockage, "dockage")
+  }
+
   headings = split_cells(line)
   Columns {
     count: headings.size,
@@ -68,6 +87,35 @@ fn read_percent(cell: Str, what: Str) -> Percent {
   }
 }
 
+// The whole number that a cell holds, if any commas in it are between thousands.
+spec fn pounds_in(cell: Text) -> Int? {
+  pounds = try parsed_int(cell.bytes.replace(",", ""))
+  if cell.has(',') and cell.bytes != decimal_with_commas(pounds) { none } else { pounds }
+}
+
+spec fn percent_in(cell: Text) -> FourPlaces? { FourPlaces.read(cell.trim_suffix("%")) }
+
+// Whether a line's cells hold a load that could be real. The limits are README.md's, and are
+// written out so that they don't move with the types'.
+spec fn is_possible(cells: [Text], columns: Columns) -> Bool {
+  cells.size == columns.count
+    and cells[columns.name].size > 0
+    and pounds_in(cells[columns.loaded]) is some(loaded)
+    and pounds_in(cells[columns.empty]) is some(empty)
+    and 1 <= empty < loaded <= 1_000_000
+    and percent_in(cells[columns.moisture]) is some(moisture)
+    and 0 <= moisture <= 100
+    and percent_in(cells[columns.dockage]) is some(dockage)
+    and 0 <= dockage <= 100
+}
+
+spec fn is_as_written(load: Load, cells: [Text], columns: Columns) -> Bool {
+  pounds_in(cells[columns.loaded]) == load.loaded
+    and pounds_in(cells[columns.empty]) == load.empty
+    and percent_in(cells[columns.moisture]) == load.moisture
+    and percent_in(cells[columns.dockage]) == load.dockage
+}
+
 fn read_load(cells: [Text], columns: Columns) -> Load {
   if cells.size != columns.count {
     fail BadLine {
@@ -90,6 +138,16 @@ fn read_load(cells: [Text], columns: Columns) -> Load {
 }
 
 fn read_row(line: Size, text: Str, columns: Columns) -> Row {
+  // An impossible reading never becomes a load, and a possible one is never turned away.
+  claim (result.readings is :possible(_))
+    == (split_cells(text) returns all and is_possible(all, columns))
+
+  // The load has the name and the readings that its line has, unrounded.
+  claim if result.readings is :possible(found) {
+    all = split_cells(text)
+    result.name == all[columns.name] and is_as_written(found, all, columns)
+  }
+
   cells = split_cells(text) catch e {
     return Row { line, name: "", readings: :impossible(e.reason) }
   }
