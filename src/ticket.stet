@@ -4,7 +4,7 @@ import ./grain { Bushels, Deduction, Load, Settlement, Step, Terms }
 import ./loads { Row }
 
 // `refusals` has a message for each load that the ticket shows as refused.
-pub data Ticket { text: Text, refusals: List<Text> }
+pub type Ticket { pub readonly text: Text, pub readonly refusals: List<Text>, totals: Totals }
 
 // Sums of the loads' printed figures. `deducted` is in the stated order.
 type Totals {
@@ -100,7 +100,7 @@ fn Ticket.refuse(edit self, row: Row, reason: Str) {
   @refusals.push("{row_title(row)}: {shown}")
 }
 
-fn Ticket.add(edit self, row: Row, terms: Terms, edit totals: Totals) {
+fn Ticket.add(edit self, row: Row, terms: Terms) {
   @text += "\n{row_title(row)}\n"
   match row.readings {
     :impossible(reason) => @refuse(row, reason)
@@ -111,14 +111,42 @@ fn Ticket.add(edit self, row: Row, terms: Terms, edit totals: Totals) {
       }
 
       @text += settled_lines(load, settlement, terms)
-      totals.add(settlement)
+      @totals.add(settlement)
     }
   }
 }
 
+// What a row has to be paid, or none if it has to be refused.
+spec fn owed(row: Row, terms: Terms) -> Settlement? {
+  :possible(load) = row.readings else return none
+  if grain.settle(load, terms) returns settlement { settlement } else { none }
+}
+
+// The sum of one figure over the rows that are paid. A refused row adds nothing.
+spec fn sum_of(rows: [Row], terms: Terms, figure: fn(Settlement) -> Int) -> Int {
+  rows.sum(row => if owed(row, terms) is some(settlement) { figure(settlement) } else { 0 })
+}
+
+spec fn are_totals_of(totals: Totals, rows: [Row], terms: Terms) -> Bool {
+  totals.loads == rows.count(row => owed(row, terms) is not none)
+    and totals.delivered == sum_of(rows, terms, paid => paid.delivered)
+    and totals.deducted[0] == sum_of(rows, terms, paid => paid.steps[0].pounds)
+    and totals.deducted[1] == sum_of(rows, terms, paid => paid.steps[1].pounds)
+    and totals.deducted[2] == sum_of(rows, terms, paid => paid.steps[2].pounds)
+    and totals.payable == sum_of(rows, terms, paid => paid.payable)
+    and totals.bushels.units == sum_of(rows, terms, paid => paid.bushels.units)
+}
+
 pub fn write(rows: [Row], terms: Terms) -> Ticket {
-  var ticket = Ticket { text: terms_section(terms), refusals: [] }, totals = Totals {}
-  for row in rows { ticket.add(row, terms, edit totals) }
-  ticket.text += totals_section(totals, ticket.refusals.size, terms)
+  claim are_totals_of(result.totals, rows, terms)
+
+  var ticket = Ticket { text: terms_section(terms), refusals: [], totals: Totals {} }
+  for at, row in rows {
+    invariant are_totals_of(ticket.totals, rows[..at], terms)
+
+    ticket.add(row, terms)
+  }
+
+  ticket.text += totals_section(ticket.totals, ticket.refusals.size, terms)
   ticket
 }
