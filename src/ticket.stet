@@ -94,26 +94,26 @@ fn row_title(row: Row) -> Text {
   "Load {printf.replace_control_chars(row.name)} (line {row.line})"
 }
 
-fn Ticket.refuse(edit self, row: Row, reason: Str) {
-  shown = printf.replace_control_chars(reason)
+// Why a row is refused, if it is. A possible load is refused only for being too wet.
+fn reason_shown(row: Row) -> Text {
+  match row.readings {
+    :impossible(reason) => printf.replace_control_chars(reason)
+    :possible(load) => "at {short(load.moisture)}% moisture, shrink would be more than the load"
+  }
+}
+
+fn Ticket.refuse(edit self, row: Row) {
+  shown = reason_shown(row)
   @text += "  REFUSED: {shown}\n"
   @refusals.push("{row_title(row)}: {shown}")
 }
 
 fn Ticket.add(edit self, row: Row, terms: Terms) {
   @text += "\n{row_title(row)}\n"
-  match row.readings {
-    :impossible(reason) => @refuse(row, reason)
-    :possible(load) => {
-      settlement = grain.settle(load, terms) catch grain.TooWet {} {
-        @refuse(row, "at {short(load.moisture)}% moisture, shrink would be more than the load")
-        return
-      }
-
-      @text += settled_lines(load, settlement, terms)
-      @totals.add(settlement)
-    }
-  }
+  :possible(load) = row.readings else return @refuse(row)
+  settlement = grain.settle(load, terms) catch grain.TooWet {} { return @refuse(row) }
+  @text += settled_lines(load, settlement, terms)
+  @totals.add(settlement)
 }
 
 // What a row has to be paid, or none if it has to be refused.
@@ -137,12 +137,46 @@ spec fn are_totals_of(totals: Totals, rows: [Row], terms: Terms) -> Bool {
     and totals.bushels.units == sum_of(rows, terms, paid => paid.bushels.units)
 }
 
+// A row's place on the ticket: its title, and then either its figures or a refusal.
+spec fn section_of(row: Row, terms: Terms) -> [u8] {
+  body = if row.readings is :possible(load) and owed(row, terms) is some(settlement) {
+    settled_lines(load, settlement, terms).bytes
+  } else {
+    "  REFUSED: {reason_shown(row)}\n".bytes
+  }
+
+  "\n{row_title(row)}\n".bytes + body
+}
+
+spec fn announcement_of(row: Row) -> [u8] { "{row_title(row)}: {reason_shown(row)}".bytes }
+
+spec fn weighed_in(row: Row) -> Int {
+  if row.readings is :possible(load) { load.loaded - load.empty } else { 0 }
+}
+
 pub fn write(rows: [Row], terms: Terms) -> Ticket {
+  spec refused = rows.filter(row => owed(row, terms) is none)
+
   claim are_totals_of(result.totals, rows, terms)
+
+  // Between the terms and the totals, each row has one section, in order, and nothing else does.
+  claim result.text.bytes
+    == terms_section(terms).bytes
+      + rows.flat_map(row => section_of(row, terms))
+      + totals_section(result.totals, result.refusals.size, terms).bytes
+
+  // Each refused row is announced once, and every other row is paid.
+  claim result.refusals.map(message => message.bytes) == refused.map(row => announcement_of(row))
+  claim result.totals.loads + result.refusals.size == rows.size
+
+  // The buyer never pays for more grain than the possible loads left on the scale.
+  claim 0 <= result.totals.payable <= rows.sum(row => weighed_in(row))
 
   var ticket = Ticket { text: terms_section(terms), refusals: [], totals: Totals {} }
   for at, row in rows {
     invariant are_totals_of(ticket.totals, rows[..at], terms)
+    invariant ticket.text.bytes
+      == terms_section(terms).bytes + rows[..at].flat_map(done => section_of(done, terms))
 
     ticket.add(row, terms)
   }
