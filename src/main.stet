@@ -47,7 +47,28 @@ fn report(exit_code: u8, message: Str) -> u8 {
   io.report(exit_code, "grain-ticket: {system.unquoted_line(message)}")
 }
 
+spec fn stated_terms(options: Options) -> Terms {
+  Terms {
+    standard: options.standard,
+    shrink_per_point: options.shrink,
+    handling: options.handling,
+    pounds_per_bushel: options.pounds_per_bushel,
+    order: options.order.deductions,
+  }
+}
+
 fn main() -> u8 {
+  // Whenever the exit code is 0 or 1, the output is the whole ticket for the file that was read, on
+  // the terms that were given. It's 0 only if no load was refused.
+  claim if result <= 1 {
+    any cli.read<Options>(_, _, _, _, _) returned given {
+      any io.Reader.read_all(_, _) returned contents {
+        expected = ticket.write(loads.read(contents), stated_terms(given))
+        io.printed() == expected.text.bytes and (result == 0) == expected.refusals.is_empty()
+      }
+    }
+  }
+
   options = cli.read<Options>("grain-ticket", reject_repeats: true) catch e { return cli.report(e) }
   terms = Terms {
     standard: options.standard,
