@@ -47,6 +47,12 @@ test "a line needs a name, and a cell for each heading" {
     == :impossible("the line has 7 cells, and the heading has 5")
 }
 
+test "a line that ends before its name is refused" {
+  readings = Readings.impossible("the line has 4 cells, and the heading has 5")
+  expect read("loaded,empty,moisture,dockage,load\n80000,26000,18.5,2\n")
+    == [Row { line: 2, name: "", readings }]
+}
+
 test "stray quotes don't swallow the loads between them" {
   rows = read("{heading}\",2,1,15,1\nB,80000,26000,18.5,2\n\",2,1,15,1\n")
   unclosed = Readings.impossible("a quote isn't closed")

@@ -59,6 +59,23 @@ test "terms that are missing, repeated or impossible give no ticket" with scenar
   })
 }
 
+test "terms with too many decimals are refused, and never rounded" with scenarios {
+  (option, value, places) = each(
+    ("--standard", "15.00001", 4),
+    ("--shrink", "1.40001", 4),
+    ("--handling", "0.50001", 4),
+    ("--pounds-per-bushel", "56.001", 2),
+  )
+  var words = corn.words().list()
+  at = try words.find(option)
+  words[at + 1] = value
+  with_tool(() => {
+    expect run_command("loads.csv {words.join(" ")}") == stopped_with(
+      "{option} has to be a number with at most {places} decimal places (see --help)"
+    )
+  })
+}
+
 test "a file that can't be read gives no ticket" with scenarios {
   with_tool(() => {
     expect run_command("missing {corn}") == stopped_with("\"missing\": no such file or folder")
