@@ -219,6 +219,7 @@ fn read_rows(lines: [Str]) -> List<Row> {
 
 // Returns a row for every line after the heading, apart from the empty ones.
 pub fn read(file: [u8]) -> List<Row> {
+  claim never panics
   claim succeeds == (file.utf8() is some(text) and read_rows(text.lines()) succeeds)
   claim if succeeds {
     file.utf8() is some(text) and result == read_rows(text.lines())
