@@ -44,6 +44,12 @@ spec fn is_headed(headings: [Text], at: Int, wanted: Str) -> Bool {
 }
 
 fn read_columns(line: Str) -> Columns {
+  claim succeeds
+    == (split_cells(line) returns cells
+      and every wanted in ["load", "loaded", "empty", "moisture", "dockage"] {
+        cells.count(heading => heading.equals_no_case_ascii(wanted)) == 1
+      })
+
   // No reading is taken from another's column.
   claim if succeeds {
     cells = split_cells(line)
