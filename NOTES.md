@@ -6,6 +6,9 @@
 - **Does an earlier deduction change a later reading?** Here it doesn't: the moisture and dockage
   readings are used as given, whatever the order. So the order changes how much each deduction
   takes, but it changes the payable weight only through rounding.
+- **May rounding the bushels pay for a little more than was delivered?** Here it may, by up to half
+  a hundredth of a bushel, as rule 4 allows: 1 lb at 56 lb a bushel is paid 0.02 bushels. So the
+  limit in rule 5 is kept in pounds. Rounding bushels down would keep it in both.
 
 ## Rules that must always hold
 1. The deductions and the payable weight on my ticket add back to what I delivered, exactly, and
@@ -23,9 +26,12 @@
   Other columns are ignored, so the terms can't vary from load to load.
 - Blank lines, and lines of only commas, are skipped. A file with only headings gives zero totals.
 - A quoted cell can't span lines, so that a stray quote can't hide a load.
+- Lines end in LF or CR LF. A line with a lone CR outside quotes is refused whole, so a file whose
+  lines all end in CR gives no ticket.
 - A line that has no load name, or more or fewer cells than the heading, is refused.
 - A load's name is only a label, such as a truck's number. Two loads with one name are both paid.
 - In the file, a weight may have thousands commas if it's quoted, and a reading may end in %.
+  A reading may also have an exponent, so 1e1 is 10%, but a weight may not.
 - A percentage has up to 4 decimals, and the pounds per bushel up to 2. More are refused, and never
   rounded.
 - An option that's given twice is an error.

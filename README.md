@@ -56,12 +56,51 @@ For every load and all terms that the program accepts (src/grain.stet):
   nearest hundredth.
 - Grain at or below the standard has no shrink, and is paid just as if it were at the standard.
 - Other things being equal, a lighter, wetter or dirtier load is never paid more.
-- The arithmetic of a load never crashes, and refuses it only if shrink would be more than 100%.
+- The arithmetic of a load never crashes, and refuses it exactly when shrink would be over 100%.
 
-The total deductions and total payable weight also add up to the total delivered (src/ticket.stet).
+For every file (src/loads.stet):
+
+- The heading is the first line that isn't blank. The file is accepted if it's UTF-8 and the heading
+  names each of the five columns once, whatever comes after. Reading it never crashes.
+- Each later line that isn't blank is read once, in order, and keeps its line number. A blank line
+  has only commas, spaces and tabs.
+- A line is taken as a load exactly when it can be split into a cell for each heading, has a name,
+  and has possible weights and percentages. The load then has the numbers under those headings,
+  unrounded.
+
+These start from a line's cells. Splitting a line into cells is only tested.
+
+For every ticket (src/ticket.stet):
+
+- Each of those lines has one place between the terms and the totals, in the file's order. It's paid
+  there by the arithmetic above, or else refused, and never both. It's refused exactly when it
+  wasn't taken as a load, or its shrink would be over 100%.
+- The loads paid and the loads refused add up to the number of those lines.
+- Each total, including the bushels, is the sum of that figure over the paid loads.
+- The total deductions and total payable weight add up to the total delivered, and the total payable
+  weight is never more than the loads weighed.
+
+These stop at the figures that are handed to the layout. Writing them out is only tested.
+
+For the command (src/main.stet): if it was asked for a ticket and ends with 0 or 1, it has printed
+just that ticket, for the bytes that it read and the options as they were parsed. The code is 0
+exactly when no load was refused.
+
+The proofs assume that memory doesn't run out, and that Stet's libraries keep their own claims.
+
+## What's checked at run time
+
+A total too large for 64 bits stops the program before it prints anything. That takes over 900
+million loads.
 
 ## What's only tested
 
-Reading the options and the file, refusing impossible readings, giving every load its place on the
-ticket and in the totals, and printing the figures. One test reads the printed figures of generated
-tickets, in all six orders, and compares them with separately written arithmetic.
+- Splitting a line into cells, with its quotes and spaces.
+- The layout: the terms, each load's figures and working, the totals, and the wording of refusals.
+- Parsing the options, opening the right file, and giving a ticket whenever both are good.
+- Repeating refusals on standard error, exit codes 2 and 3, and noticing that output was lost.
+
+One test generates terms and files, with percentages of 4 decimals, and with impossible, malformed
+and blank lines among the loads. It runs each in all six orders, and compares every word of the
+ticket and of standard error with separately written arithmetic (src/main.tests). The scripts in
+test/ run the built program on 200,000 loads, and on a full disk.
