@@ -72,8 +72,8 @@ These start from a line's cells. Splitting a line into cells is only tested.
 
 For every ticket (src/ticket.stet):
 
-- Each of those lines has one place between the terms and the totals, in the file's order. It's paid
-  there by the arithmetic above, or else refused, and never both. It's refused exactly when it
+- Each line that was read has one place between the terms and the totals, in the file's order. It's
+  paid there by the arithmetic above, or else refused, and never both. It's refused exactly when it
   wasn't taken as a load, or its shrink would be over 100%.
 - The loads paid and the loads refused add up to the number of those lines.
 - Each total, including the bushels, is the sum of that figure over the paid loads.
