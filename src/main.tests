@@ -84,6 +84,14 @@ test "a file that can't be read gives no ticket" with scenarios {
   })
 }
 
+test "two files that were joined give no ticket if their columns differ" with scenarios {
+  other_file = "load,loaded,empty,dockage,moisture\n102,80000,26000,2,18.5\n"
+  with_tool(() => {
+    expect run_command("- {corn}", input: "{heading}{wet_load}{other_file}")
+      == stopped_with("line 3: this heading's columns aren't the same as the first heading's")
+  })
+}
+
 test "a reader that goes away ends the tool with 141" with scenarios {
   with_tool(() => {
     process = start_command("loads.csv {corn}")
