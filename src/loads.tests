@@ -72,3 +72,73 @@ test "a file needs text, and each heading once" {
 
   expect read(heading).is_empty()
 }
+
+// The rest writes files as different programs would, and joins them end to end.
+type Column = load | loaded | empty | moisture | dockage | note
+
+// Without any swaps, the columns are in the order above.
+type Layout { swaps: List<(Column, Column)>, has_note: Bool }
+type Style { is_quoted: Bool, is_upper: Bool, has_mark: Bool, has_crlf: Bool, ends_line: Bool }
+type Export { style: Style, loads: List<Load> }
+
+fn Layout.columns(self) -> List<Column> {
+  var columns = List.filled_by(6, at => Column.all[at])
+  for (a, b) in @swaps { columns.swap(Int(a), Int(b)) }
+  columns.filter(column => @has_note or column != :note)
+}
+
+// A load's name and its note are words that a heading has too.
+fn cell_of(load: Load, column: Column) -> Text {
+  match column {
+    :load => "load"
+    :loaded => "{load.loaded}"
+    :empty => "{load.empty}"
+    :moisture => "{load.moisture}"
+    :dockage => "{load.dockage}"
+    :note => "\"empty, moisture, dockage, \"\"loaded\"\"\""
+  }
+}
+
+fn Style.line(self, cells: [Text]) -> Text {
+  cells.map(cell => if @is_quoted and not cell.has('"') { "\"{cell}\"" } else { cell }).join(",")
+}
+
+fn Export.text(self, layout: Layout) -> Text {
+  columns = layout.columns()
+  names = @style.line(columns.map(column => Text(column.name)))
+  var lines: List<Text> = [if @style.is_upper { names.upper_ascii() } else { names }]
+  for load in @loads {
+    lines.push(@style.line(columns.map(column => cell_of(load, column))))
+  }
+
+  if @style.ends_line { lines.push("") }
+
+  mark = if @style.has_mark { "\u{feff}" } else { "" }
+  mark + lines.join(if @style.has_crlf { "\r\n" } else { "\n" })
+}
+
+fn loads_in(file: Str) -> List<Load> {
+  read(file).filter_map(row => if row.readings is :possible(load) { load } else { none })
+}
+
+test "a file gives its own loads, however it's laid out" (file: Export, layout: Layout) {
+  expect loads_in(file.text(layout)) == file.loads
+}
+
+test "files with the same columns can be joined" (files: [Export; 3], layout: Layout) {
+  joined = files.map(file => file.text(layout)).join("\n")
+  expect loads_in(joined) == files.flat_map(file => file.loads)
+}
+
+// Layouts that are nearly alike are the risk, since one's lines look like loads to the other.
+test "joining files never changes a load's readings" (files: [Export; 2], layout: Layout) {
+  [first, second] = files
+  written = first.loads + second.loads
+  for a in Column.all {
+    for b in Column.all {
+      swapped = Layout { ..layout, swaps: layout.swaps + [(a, b)] }
+      found = loads_in(first.text(layout) + second.text(swapped)) catch BadFile { .. } { [] }
+      for load in found { expect written.has(load) }
+    }
+  }
+}
