@@ -24,6 +24,8 @@
 ## Other rules that a user would notice
 - The file is UTF-8, with commas between cells. Its headings may be in any order and any case.
   Other columns are ignored, so the terms can't vary from load to load.
+- A later line counts as a heading if it isn't a load, and has at least three of the five headings
+  between its commas. Unless it has the first heading's columns, there's no ticket.
 - Blank lines, and lines of only commas, are skipped. A file with only headings gives zero totals.
 - A quoted cell can't span lines, so that a stray quote can't hide a load.
 - Lines end in LF or CR LF. A line with a lone CR outside quotes is refused whole, so a file whose

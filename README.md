@@ -42,6 +42,9 @@ The other loads are still paid. These are impossible:
 - moisture or dockage that's missing, or outside 0 to 100
 - moisture so high that the shrink would be more than 100%
 
+Files can be joined end to end if they have the same columns in the same order. The repeated heading
+is then refused, like any line that isn't a load. If the columns differ, there's no ticket.
+
 The exit code is 0 if every load was paid, 1 if some were refused, 2 if a bad option or file meant
 no ticket, and 3 if the ticket couldn't be written.
 
@@ -60,15 +63,17 @@ For every load and all terms that the program accepts (src/grain.stet):
 
 For every file (src/loads.stet):
 
-- The heading is the first line that isn't blank. The file is accepted if it's UTF-8 and the heading
-  names each of the five columns once, whatever comes after. Reading it never crashes.
+- The heading is the first line that isn't blank. The file is accepted exactly when it's UTF-8, the
+  heading names each of the five columns once, and no later heading with other columns is found. A
+  possible load is never mistaken for one. Reading a file never crashes.
 - Each later line that isn't blank is read once, in order, and keeps its line number. A blank line
   has only commas, spaces and tabs.
 - A line is taken as a load exactly when it can be split into a cell for each heading, has a name,
   and has possible weights and percentages. The load then has the numbers under those headings,
   unrounded.
 
-These start from a line's cells. Splitting a line into cells is only tested.
+These start from a line's cells. Splitting a line into cells and finding a later heading are only
+tested.
 
 For every ticket (src/ticket.stet):
 
@@ -95,12 +100,13 @@ million loads.
 
 ## What's only tested
 
-- Splitting a line into cells, with its quotes and spaces.
+- Splitting a line into cells, with its quotes and spaces, and finding a later heading.
 - The layout: the terms, each load's figures and working, the totals, and the wording of refusals.
 - Parsing the options, opening the right file, and giving a ticket whenever both are good.
 - Repeating refusals on standard error, exit codes 2 and 3, and noticing that output was lost.
 
 One test generates terms and files, with percentages of 4 decimals, and with impossible, malformed
 and blank lines among the loads. It runs each in all six orders, and compares every word of the
-ticket and of standard error with separately written arithmetic (src/main.tests). The scripts in
-test/ run the built program on 200,000 loads, and on a full disk.
+ticket and of standard error with separately written arithmetic (src/main.tests). Others generate
+files with their columns in any order, quoted or not, and join them (src/loads.tests). The scripts
+in test/ run the built program on 200,000 loads, and on a full disk.

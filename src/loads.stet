@@ -166,6 +166,28 @@ fn read_row(line: Size, text: Str, columns: Columns) -> Row {
   Row { line, name, readings: :possible(load) }
 }
 
+// Whether a line names most of the five columns. It isn't split as CSV, since a heading may be
+// stuck to the last line of a file that had no line ending.
+fn is_like_a_heading(line: Str) -> Bool {
+  pieces = line.split(',').map(piece => unicode.trim(piece.trim_chars("\"")))
+  ["load", "loaded", "empty", "moisture", "dockage"].count(
+    wanted => pieces.any(piece => piece.equals_no_case_ascii(wanted))
+  ) >= 3
+}
+
+// Files that were joined leave a heading among the loads. Unless it has the same columns, the loads
+// below it would be read from the wrong ones.
+fn changes_columns(row: Row, line: Str, columns: Columns) -> Bool {
+  // A load never stops the ticket, and nor does a heading with the same columns.
+  claim if result {
+    row.readings is :impossible(_) and not (read_columns(line) returns same and same == columns)
+  }
+
+  if row.readings is :possible(_) or not is_like_a_heading(line) { return false }
+  named = read_columns(line) catch BadLine { .. } { return true }
+  named != columns
+}
+
 // A spreadsheet saves an empty row as a line of commas.
 fn is_empty_row(line: Str) -> Bool {
   claim result == not is_filled(line)
@@ -184,11 +206,19 @@ spec fn filled_lines(lines: [Str], first: Int, last: Int) -> [Int] {
     .filter(number => lines.get(number - 1) is some(line) and is_filled(line))
 }
 
+spec fn keeps_columns(lines: [Str], at: Int, columns: Columns) -> Bool {
+  not is_filled(lines[at])
+    or not changes_columns(read_row(at + 1, lines[at], columns), lines[at], columns)
+}
+
 fn read_rows(lines: [Str]) -> List<Row> {
   spec heading = lines.find_where(line => is_filled(line))
 
-  // Nothing after the heading can stop the file from being read.
-  claim succeeds == (heading is some(top) and read_columns(lines[top]) succeeds)
+  // After the heading, only another heading with other columns can stop the file from being read.
+  claim succeeds
+    == (heading is some(top)
+      and read_columns(lines[top]) returns first
+      and every at in top + 1..lines.size { keeps_columns(lines, at, first) })
 
   // Each filled line after the heading gives one row, in order, and no other line gives any.
   claim if succeeds {
@@ -217,7 +247,17 @@ fn read_rows(lines: [Str]) -> List<Row> {
       1 <= row.line <= lines.size and row == read_row(row.line, lines[row.line - 1], columns)
     }
 
-    if not is_empty_row(lines[at]) { rows.push(read_row(at + 1, lines[at], columns)) }
+    invariant every done in heading_at + 1..at { keeps_columns(lines, done, columns) }
+
+    if is_empty_row(lines[at]) { continue }
+    row = read_row(at + 1, lines[at], columns)
+    if changes_columns(row, lines[at], columns) {
+      fail BadFile {
+        reason: "line {at + 1}: this heading's columns aren't the same as the first heading's",
+      }
+    }
+
+    rows.push(row)
   }
 
   rows

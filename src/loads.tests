@@ -73,6 +73,27 @@ test "a file needs text, and each heading once" {
   expect read(heading).is_empty()
 }
 
+test "a later heading gives no ticket unless its columns are the same" {
+  later = each(
+    "load,loaded,empty,dockage,moisture",
+    "load,loaded,empty,moisture,protein",
+    "load,gross,tare,dockage,moisture",
+    "load,loaded,empty,moisture,dockage,note",
+    "A,2,1,15,1load,loaded,empty,dockage,moisture",
+    `A,2,1,15,1"load","loaded","empty","dockage","moisture"`,
+  )
+  expect read("{heading}\n{later}\nB,2,1,15,1\n") fails BadFile {
+    reason: "line 3: this heading's columns aren't the same as the first heading's",
+  }
+}
+
+test "a repeated heading, or a bad line with a column's name in it, is only refused" {
+  line = each(heading.trim(), "A,empty,empty,15,1", "A,2,1,,,\"moisture, dockage\"")
+  rows = read("{heading}{line}\nB,80000,26000,18.5,2\n")
+  expect rows.size == 2 and rows[0].readings is :impossible(_)
+  expect rows[1].readings == :possible(wet_load)
+}
+
 // The rest writes files as different programs would, and joins them end to end.
 type Column = load | loaded | empty | moisture | dockage | note
 
