@@ -21,6 +21,10 @@ test "a weight has to be whole pounds that a truck could weigh" {
   expect readings_of("A,9000,\"{cell}\",15,1") == :impossible("empty weight {reason}")
 }
 
+test "a whole weight may be written with a point and zeros" {
+  expect readings_of("A,80000.0,\"26,000.00\",18.5,2") == :possible(wet_load)
+}
+
 test "a percentage has to be from 0 to 100, and is never rounded" {
   cell = each("", "%", "-0.1", "100.0001", "15.00001", "15,5", "wet", "NaN")
   reason = "\"{cell}\" isn't a percentage from 0 to 100, with up to 4 decimals"
