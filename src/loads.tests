@@ -25,6 +25,27 @@ test "a whole weight may be written with a point and zeros" {
   expect readings_of("A,80000.0,\"26,000.00\",18.5,2") == :possible(wet_load)
 }
 
+type Places = Int where 0 <= it <= 6
+
+fn loaded_weight_of(cell: Str) -> Int? {
+  if readings_of("A,\"{cell}\",1,15,1") is :possible(load) { load.loaded } else { none }
+}
+
+test "a weight is read by its value, however many places it has" (load: Load, places: Places) {
+  digits = each("{load.loaded}", load.loaded.with_commas())
+  zeros = "0".repeat(places)
+  expect loaded_weight_of("{digits}.{zeros}5") is none
+
+  // In much of the world, 26.000 is twenty-six thousand.
+  is_ambiguous = load.loaded < 1000 and places == 3
+  expect loaded_weight_of("{digits}.{zeros}") == if is_ambiguous { none } else { load.loaded }
+}
+
+test "a point between thousands is never read as a decimal point" (thousands: u16, rest: u16) {
+  pounds = 1000 * (1 + Int(thousands) % 1000) + each(0, Int(rest) % 1000)
+  expect loaded_weight_of(pounds.with_commas().replace(",", ".")) is none
+}
+
 test "a percentage has to be from 0 to 100, and is never rounded" {
   cell = each("", "%", "-0.1", "100.0001", "15.00001", "15,5", "wet", "NaN")
   reason = "\"{cell}\" isn't a percentage from 0 to 100, with up to 4 decimals"
