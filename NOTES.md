@@ -34,6 +34,8 @@
 - A load's name is only a label, such as a truck's number. Two loads with one name are both paid.
 - In the file, a weight may have thousands commas if it's quoted, and a reading may end in %.
   A reading may also have an exponent, so 1e1 is 10%, but a weight may not.
+- A weight may end in a point and zeros, as 80000.0 does. One such as 26.000 is refused, since it
+  may mean 26,000.
 - A percentage has up to 4 decimals, and the pounds per bushel up to 2. More are refused, and never
   rounded.
 - An option that's given twice is an error.

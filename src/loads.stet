@@ -72,10 +72,17 @@ fn read_columns(line: Str) -> Columns {
   }
 }
 
-// Commas count only between thousands, since 800,5 may mean 800.5.
+// Commas count only between thousands, since 800,5 may mean 800.5. Zeros may follow a point, except
+// as in 26.000, which may mean 26,000.
 fn parse_weight(cell: Str) -> ScaleWeight? {
-  pounds = try cell.replace(",", "").to_int()
-  if cell.has(',') and cell != pounds.with_commas() { return none }
+  (digits, decimals) = cell.cut('.')
+  pounds = try digits.replace(",", "").to_int()
+  if digits.has(',') and digits != pounds.with_commas() { return none }
+  if decimals is some(places) {
+    if places.bytes.any(digit => digit != '0') { return none }
+    if places.size == 3 and pounds < 1000 { return none }
+  }
+
   ScaleWeight.of(pounds)
 }
 
@@ -93,10 +100,19 @@ fn read_percent(cell: Str, what: Str) -> Percent {
   }
 }
 
-// The whole number that a cell holds, if any commas in it are between thousands.
+// The whole number that a cell holds, if any commas in it are between thousands, and a point in it
+// can't be.
 spec fn pounds_in(cell: Text) -> Int? {
-  pounds = try parsed_int(cell.bytes.replace(",", ""))
-  if cell.has(',') and cell.bytes != decimal_with_commas(pounds) { none } else { pounds }
+  (whole, fraction) = cell.bytes.cut('.')
+  pounds = try parsed_int(whole.replace(",", ""))
+  is_grouped = not whole.has(',') or whole == decimal_with_commas(pounds)
+  is_whole = if fraction is some(zeros) {
+    (every digit in zeros { digit == '0' }) and (zeros.size != 3 or pounds >= 1000)
+  } else {
+    true
+  }
+
+  if is_grouped and is_whole { pounds } else { none }
 }
 
 spec fn percent_in(cell: Text) -> FourPlaces? { FourPlaces.read(cell.trim_suffix("%")) }
