@@ -9,6 +9,21 @@
 - **May rounding the bushels pay for a little more than was delivered?** Here it may, by up to half
   a hundredth of a bushel, as rule 4 allows: 1 lb at 56 lb a bushel is paid 0.02 bushels. So the
   limit in rule 5 is kept in pounds. Rounding bushels down would keep it in both.
+- **Should a load's name be unique, or have a fixed form?** Here it's only a label. So a load that's
+  entered twice is paid twice, and a spreadsheet's Total row is paid as one more load if it has all
+  four readings. Neither gives a warning. Refusing a repeated name would stop the first, but would
+  rule out truck numbers as names.
+- **Must the last line have a line ending?** Here it needn't, since some programs leave it off. So a
+  file that's cut short in its last cell is paid without warning: dockage of 12 is read as 1.
+  Requiring the ending would catch that.
+- **Should unlikely readings be refused?** Here anything from 0 to 100 is taken as a percentage. So
+  0.185, a spreadsheet's way to hold 18.5%, is paid as dry grain, and at 1% a point a load of 100%
+  moisture is paid 15% of its weight. The buyer could state a lowest and a highest moisture.
+- **May a quoted note span lines?** Here it can't, so that a stray quote can't hide a load. So a
+  load with such a note is refused, and a line inside the note that looks like a load is paid. The
+  alternative is to give no ticket when a quote isn't closed on its line.
+- **Should joined files with different columns be paid?** Here they give no ticket. The alternative
+  is to read each load under the nearest heading above it.
 
 ## Rules that must always hold
 1. The deductions and the payable weight on my ticket add back to what I delivered, exactly, and
@@ -17,7 +32,7 @@
 3. Grain at or below the standard moisture loses nothing to shrink, and earns nothing extra.
 4. No deduction is off its stated percentage by more than half a pound, and my bushels are within
    half a hundredth of my payable weight divided by the pounds per bushel.
-5. Nobody is paid for more than they delivered or for less than nothing, and wetter or dirtier
+5. My payable weight is never more than I delivered or less than nothing, and wetter or dirtier
    grain never pays better.
 6. An impossible reading is never paid on, and no load goes missing from the ticket unannounced.
 

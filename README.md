@@ -42,11 +42,14 @@ The other loads are still paid. These are impossible:
 - moisture or dockage that's missing, or outside 0 to 100
 - moisture so high that the shrink would be more than 100%
 
+Nothing checks that a possible reading is true. A line that's repeated, or a spreadsheet's row of
+totals, is paid like any other load.
+
 Files can be joined end to end if they have the same columns in the same order. The repeated heading
 is then refused, like any line that isn't a load. If the columns differ, there's no ticket.
 
 The exit code is 0 if every load was paid, 1 if some were refused, 2 if a bad option or file meant
-no ticket, and 3 if the ticket couldn't be written.
+no ticket, and 3 if the ticket couldn't be written. It's 141 if a pipe was closed early, as by `head`.
 
 ## What's proved
 
