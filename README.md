@@ -45,11 +45,11 @@ The other loads are still paid. These are impossible:
 Nothing checks that a possible reading is true. A line that's repeated, or a spreadsheet's row of
 totals, is paid like any other load.
 
-Files can be joined end to end if they have the same columns in the same order. The repeated heading
-is then refused, like any line that isn't a load. If the columns differ, there's no ticket.
+Files can be joined if they have the same columns in the same order, and each starts on a new line.
+The repeated heading is then refused, like any line that isn't a load. Otherwise there's no ticket.
 
 The exit code is 0 if every load was paid, 1 if some were refused, 2 if a bad option or file meant
-no ticket, and 3 if the ticket couldn't be written. It's 141 if a pipe was closed early, as by `head`.
+no ticket, and 3 if the ticket couldn't be written. It's 141 if a pipe was closed early.
 
 ## What's proved
 
