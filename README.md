@@ -45,6 +45,12 @@ The other loads are still paid. These are impossible:
 Nothing checks that a possible reading is true. A line that's repeated, or a spreadsheet's row of
 totals, is paid like any other load.
 
+The last line needs no line ending, so a file that's cut short in its last cell can't be noticed.
+Dockage of 12 would be read as 1.
+
+A quoted cell can't span lines. Each line of such a note is read by itself, so the load that it
+belongs to is refused, and a line inside it that looks like a load is paid.
+
 Files can be joined if they have the same columns in the same order, and each starts on a new line.
 The repeated heading is then refused, like any line that isn't a load. Otherwise there's no ticket.
 

@@ -84,6 +84,15 @@ test "stray quotes don't swallow the loads between them" {
   expect rows.map(row => row.readings) == [unclosed, :possible(wet_load), unclosed]
 }
 
+test "each line of a quoted note is read by itself" {
+  rows = read("note,{heading}\"wet\n,B,80000,26000,18.5,2\nin places\",A,2,1,15,1\n")
+  expect rows.map(row => row.readings) == [
+    :impossible("a quote isn't closed"),
+    :possible(wet_load),
+    :impossible("an unquoted cell contains a quote"),
+  ]
+}
+
 test "a file needs text, and each heading once" {
   expect read([0xff]) fails BadFile { reason: "the file isn't UTF-8 text" }
   expect read(" \n") fails BadFile { reason: "the file is empty" }
