@@ -6,8 +6,8 @@ const corn = Terms {
   order: [:dockage, :moisture, :handling],
 }
 
-fn ticket_for(lines: Str) -> Ticket {
-  write(loads.read("load,loaded,empty,moisture,dockage\n{lines}"), corn)
+fn ticket_for(lines: Str, terms: Terms = corn) -> Ticket {
+  write(loads.read("load,loaded,empty,moisture,dockage\n{lines}"), terms)
 }
 
 test "a ticket shows the terms, and the working for each load" {
@@ -68,6 +68,28 @@ test "a refused load keeps its place, and has no figures" {
     "Load A (line 2): at 90% moisture, shrink would be more than the load",
     "Line 3: the load has no name",
   ]
+}
+
+test "moisture that no grain has is refused, and its limits are paid" {
+  lines = """
+    101,80000,26000,0.185,2
+    102,80000,26000,0.9999,2
+    103,80000,26000,1,0.02
+    104,80000,26000,60%,2
+    105,80000,26000,60.0001,2
+    106,80000,26000,100,2
+    107,80000,26000,18.5,101
+    """
+  ticket = ticket_for(lines, Terms { ..corn, shrink_per_point: 1 })
+  not_moisture = "isn't a percentage from 1 to 60, with up to 4 decimals"
+  expect ticket.refusals == [
+    "Load 101 (line 2): moisture \"0.185\" {not_moisture}",
+    "Load 102 (line 3): moisture \"0.9999\" {not_moisture}",
+    "Load 105 (line 6): moisture \"60.0001\" {not_moisture}",
+    "Load 106 (line 7): moisture \"100\" {not_moisture}",
+    "Load 107 (line 8): dockage \"101\" isn't a percentage from 0 to 100, with up to 4 decimals",
+  ]
+  expect ticket.totals.loads == 2 and ticket.totals.bushels == 1476.41
 }
 
 test "the total says how many refused loads it leaves out" {
