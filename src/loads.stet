@@ -126,7 +126,7 @@ spec fn is_possible(cells: [Text], columns: Columns) -> Bool {
     and pounds_in(cells[columns.empty]) is some(empty)
     and 1 <= empty < loaded <= 1_000_000
     and percent_in(cells[columns.moisture]) is some(moisture)
-    and 0 <= moisture <= 100
+    and 1 <= moisture <= 60
     and percent_in(cells[columns.dockage]) is some(dockage)
     and 0 <= dockage <= 100
 }

@@ -104,10 +104,11 @@ test "a reader that goes away ends the tool with 141" with scenarios {
 // program's code. A percentage is a count of ten-thousandths here, and a rate is a count of
 // hundred-millionths, so that it can hold one percentage times another.
 type AnyPercent = Int where 0 <= it <= 1_000_000
+type RealMoisture = Int where 10_000 <= it <= 600_000  // Slips give the other readings.
 type Weight = Int where 1 <= it <= 500_000
 type BushelWeight = Int where 1 <= it <= 10_000
 type ShrinkRate = Int where 0 <= it <= 30_000  // Higher rates would only refuse more of the loads.
-type Truck { empty: Weight, grain: Weight, moisture: AnyPercent, dockage: AnyPercent }
+type Truck { empty: Weight, grain: Weight, moisture: RealMoisture, dockage: AnyPercent }
 
 type Buyer {
   standard: AnyPercent,
@@ -123,6 +124,8 @@ type Slip =
   | too_heavy
   | no_empty_weight
   | part_of_a_pound
+  | moisture_under_1
+  | moisture_over_60
   | moisture_over_100
   | five_decimals
   | negative_dockage
@@ -188,6 +191,7 @@ fn cells_of(name: Name, truck: Truck) -> List<Text> {
 fn spoil(name: Name, truck: Truck, slip: Slip) -> (Text, Text) {
   not_pounds = "isn't whole pounds from 1 to 1,000,000"
   not_percent = "isn't a percentage from 0 to 100, with up to 4 decimals"
+  not_moisture = "isn't a percentage from 1 to 60, with up to 4 decimals"
   loaded = (truck.empty + truck.grain).with_commas()
   empty = truck.empty.with_commas()
 
@@ -198,6 +202,8 @@ fn spoil(name: Name, truck: Truck, slip: Slip) -> (Text, Text) {
     :too_heavy => cells[1] = "{1_000_000 + truck.grain}"
     :no_empty_weight => cells[2] = "0"
     :part_of_a_pound => cells[2] += ".5"
+    :moisture_under_1 => cells[3] = written(truck.moisture % 10_000)
+    :moisture_over_60 => cells[3] = written(600_001 + truck.dockage % 400_000)
     :moisture_over_100 => cells[3] = written(1_000_001 + truck.moisture)
     :five_decimals => cells[3] += "1"
     :negative_dockage => cells[4] = "-{written(truck.dockage + 1)}"
@@ -214,7 +220,8 @@ fn spoil(name: Name, truck: Truck, slip: Slip) -> (Text, Text) {
     :no_grain => "loaded weight {empty} isn't above empty weight {empty}"
     :too_heavy => "loaded weight \"{cells[1]}\" {not_pounds}"
     :no_empty_weight | :part_of_a_pound => "empty weight \"{cells[2]}\" {not_pounds}"
-    :moisture_over_100 | :five_decimals => "moisture \"{cells[3]}\" {not_percent}"
+    :moisture_under_1 | :moisture_over_60 | :moisture_over_100 | :five_decimals =>
+      "moisture \"{cells[3]}\" {not_moisture}"
     :negative_dockage | :no_dockage => "dockage \"{cells[4]}\" {not_percent}"
     :no_name => "the load has no name"
     :missing_cell | :extra_cell => "the line has {cells.size} cells, and the heading has 5"
@@ -388,12 +395,12 @@ test "a printed ticket checks out by hand" (file: LoadFile, buyer: Buyer) with s
 
 // Generated files may miss a kind of line, so this one has them all.
 test "each kind of slip is refused, and the loads around it are paid" with scenarios {
-  buyer = Buyer { standard: 150_001, shrink: 14_003, handling: 5007, per_bushel: 5601 }
+  buyer = Buyer { standard: 150_001, shrink: 24_003, handling: 5007, per_bushel: 5601 }
   truck = Truck { empty: 26_000, grain: 54_000, moisture: 185_432, dockage: 21_234 }
-  var lines: List<Line> = [:load(:ann, Truck { ..truck, moisture: 900_000 })]
+  var lines: List<Line> = [:load(:ann, Truck { ..truck, moisture: 600_000 })]
   for slip in Slip.all { lines += [:spoiled(:bo, truck, slip), :load(:bo, truck)] }
   for blank in Blank.all {
-    lines += [:blank(blank), :load(:cy, Truck { ..truck, moisture: 0 })]
+    lines += [:blank(blank), :load(:cy, Truck { ..truck, moisture: 10_000 })]
   }
 
   file = LoadFile {
