@@ -5,9 +5,6 @@
   entered twice is paid twice, and a spreadsheet's Total row is paid as one more load if it has all
   four readings. Neither gives a warning. Refusing a repeated name would stop the first, but would
   rule out truck numbers as names.
-- **Should unlikely readings be refused?** Here anything from 0 to 100 is taken as a percentage. So
-  0.185, a spreadsheet's way to hold 18.5%, is paid as dry grain, and at 1% a point a load of 100%
-  moisture is paid 15% of its weight. The buyer could state a lowest and a highest moisture.
 
 ## Rules that must always hold
 1. The deductions and the payable weight on my ticket add back to what I delivered, exactly, and
@@ -19,6 +16,7 @@
 5. My payable weight is never more than I delivered or less than nothing, and wetter or dirtier
    grain never pays better.
 6. An impossible reading is never paid on, and no load goes missing from the ticket unannounced.
+7. A load with moisture outside 1 to 60 is never paid.
 
 ## Other rules that a user would notice
 - Part of a point of moisture is charged in proportion: 0.5 points over at 1.4% a point is 0.7%.
@@ -29,7 +27,8 @@
 - The file is UTF-8, with commas between cells. Its headings may be in any order and any case.
   Other columns are ignored, so the terms can't vary from load to load.
 - Joined files with different columns give no ticket. A later line counts as a heading if it isn't
-  a load, and has at least three of the five headings between its commas.
+  a load, and has at least three of the five headings between its commas. A load whose only fault is
+  moisture from 0 to 100 that no grain has doesn't count as one, and is just refused.
 - Blank lines, and lines of only commas, are skipped. A file with only headings gives zero totals.
 - A quoted cell can't span lines, so that a stray quote can't hide a load.
 - Lines end in LF or CR LF. A line with a lone CR outside quotes is refused whole, so a file whose

@@ -39,11 +39,14 @@ A load with an impossible reading is marked REFUSED, with the reason, and left o
 The other loads are still paid. These are impossible:
 
 - a weight that isn't whole pounds from 1 to 1,000,000, or a loaded weight not above the empty one
-- moisture or dockage that's missing, or outside 0 to 100
+- moisture that's missing, or outside 1 to 60, such as a spreadsheet's 0.185 for 18.5%
+- dockage that's missing, or outside 0 to 100
 - moisture so high that the shrink would be more than 100%
 
-Nothing checks that a possible reading is true. A line that's repeated, or a spreadsheet's row of
-totals, is paid like any other load.
+Nothing checks that a possible reading is true. Moisture of 1.85 that was meant as 18.5 is paid as
+dry grain, and dockage of 0.02 that was meant as 2% is taken as 0.02%.
+
+A line that's repeated, or a spreadsheet's row of totals, is paid like any other load.
 
 The last line needs no line ending, so a file that's cut short in its last cell can't be noticed.
 Dockage of 12 would be read as 1.
@@ -66,7 +69,7 @@ For every load and all terms that the program accepts (src/grain.stet):
 - Each deduction is taken once, in the stated order, and is its percentage of what the one before
   left, to the nearest pound. Bushels are the payable weight over the pounds per bushel, to the
   nearest hundredth.
-- Grain at or below the standard has no shrink, and is paid just as if it were at the standard.
+- Grain at or below the standard has no shrink, and is paid the same however dry it is.
 - Other things being equal, a lighter, wetter or dirtier load is never paid more.
 - The arithmetic of a load never crashes, and refuses it exactly when shrink would be over 100%.
 
@@ -78,8 +81,8 @@ For every file (src/loads.stet):
 - Each later line that isn't blank is read once, in order, and keeps its line number. A blank line
   has only commas, spaces and tabs.
 - A line is taken as a load exactly when it can be split into a cell for each heading, has a name,
-  and has possible weights and percentages. The load then has the numbers under those headings,
-  unrounded.
+  and has possible weights, moisture from 1 to 60 and dockage from 0 to 100. The load then has the
+  numbers under those headings, unrounded.
 
 These start from a line's cells. Splitting a line into cells and finding a later heading are only
 tested.

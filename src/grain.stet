@@ -11,6 +11,9 @@ pub type Percent = FourPlaces where 0 <= it <= 100
 pub type PoundsPerBushel = Decimal(2) where it > 0
 pub type Bushels = Decimal(2)
 
+// No grain is drier or wetter than this. A spreadsheet may save 18.5% as 0.185.
+pub type Moisture = FourPlaces where 1 <= it <= 60
+
 // The percentage that a deduction takes. It has enough places to hold points of moisture times the
 // shrink per point exactly, so that only the pounds are rounded.
 pub type Rate = Decimal(8) where 0 <= it <= 100
@@ -30,7 +33,7 @@ pub data Terms {
   order: Order,
 }
 
-pub data Load { loaded: ScaleWeight, empty: ScaleWeight, moisture: Percent, dockage: Percent }
+pub data Load { loaded: ScaleWeight, empty: ScaleWeight, moisture: Moisture, dockage: Percent }
   where empty < loaded
 
 // One deduction: `rate` percent of `base`, which comes to `pounds`.
@@ -134,10 +137,11 @@ pub fn settle(load: Load, terms: Terms) -> Settlement {
   Settlement { delivered, steps: [first, second, third], payable, bushels }
 }
 
-pub proof fn dry_grain_is_paid_as_standard(load: Load, terms: Terms) {
-  require load.moisture <= terms.standard
+// Drier grain earns nothing extra. `other` may be the standard itself.
+pub proof fn dry_grain_is_all_paid_alike(load: Load, other: Moisture, terms: Terms) {
+  require load.moisture <= terms.standard, other <= terms.standard
 
-  claim settle(load, terms) == settle(Load { ..load, moisture: terms.standard }, terms)
+  claim settle(load, terms) == settle(Load { ..load, moisture: other }, terms)
 }
 
 // Rounding can't turn less grain, more water or more chaff into more bushels.

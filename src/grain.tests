@@ -48,13 +48,13 @@ test "half a pound and half a hundredth of a bushel round up" {
 }
 
 test "shrink may take the whole load, but no more" {
-  steep = Terms { ..corn, shrink_per_point: 2 }
-  expect settle(Load { ..wet_load, moisture: 65 }, steep).payable == 0
-  expect settle(Load { ..wet_load, moisture: 65.0001 }, steep) fails TooWet {}
+  steep = Terms { ..corn, shrink_per_point: 2.5 }
+  expect settle(Load { ..wet_load, moisture: 55 }, steep).payable == 0
+  expect settle(Load { ..wet_load, moisture: 55.0001 }, steep) fails TooWet {}
 }
 
 test "the heaviest load and the lightest bushel don't overflow" {
-  heaviest = Load { loaded: max_pounds, empty: 1, moisture: 0, dockage: 0 }
+  heaviest = Load { loaded: max_pounds, empty: 1, moisture: 1, dockage: 0 }
   expect settle(heaviest, Terms { ..corn, handling: 0, pounds_per_bushel: 0.01 }).bushels
     == 99_999_900
   expect settle(Load { ..heaviest, dockage: 100 }, corn).payable == 0

@@ -1,7 +1,7 @@
 // Reads the file of truckloads: a CSV file with a heading line, and then a load on each line.
 import csv
 import unicode
-import ./grain { FourPlaces, Load, Percent, ScaleWeight, max_pounds }
+import ./grain { FourPlaces, Load, Moisture, Percent, ScaleWeight, max_pounds }
 
 pub type Readings = possible(Load) | impossible(reason: Text)
 
@@ -94,10 +94,18 @@ fn read_weight(cell: Str, what: Str) -> ScaleWeight {
 
 fn parse_percent(cell: Str) -> Percent? { Percent.of(try FourPlaces.read(cell.trim_suffix("%"))) }
 
-fn read_percent(cell: Str, what: Str) -> Percent {
-  parse_percent(cell) else fail BadLine {
-    reason: "{what} \"{cell}\" isn't a percentage from 0 to 100, with up to 4 decimals",
-  }
+fn parse_moisture(cell: Str) -> Moisture? { Moisture.of(try parse_percent(cell)) }
+
+fn not_a_percentage(cell: Str, what: Str, range: Str) -> BadLine {
+  BadLine { reason: "{what} \"{cell}\" isn't a percentage from {range}, with up to 4 decimals" }
+}
+
+fn read_moisture(cell: Str) -> Moisture {
+  parse_moisture(cell) else fail not_a_percentage(cell, "moisture", "1 to 60")
+}
+
+fn read_dockage(cell: Str) -> Percent {
+  parse_percent(cell) else fail not_a_percentage(cell, "dockage", "0 to 100")
 }
 
 // The whole number that a cell holds, if any commas in it are between thousands, and a point in it
@@ -154,8 +162,8 @@ fn read_load(cells: [Text], columns: Columns) -> Load {
     }
   }
 
-  moisture = read_percent(cells[columns.moisture], "moisture")
-  dockage = read_percent(cells[columns.dockage], "dockage")
+  moisture = read_moisture(cells[columns.moisture])
+  dockage = read_dockage(cells[columns.dockage])
   Load { loaded, empty, moisture, dockage }
 }
 
@@ -191,6 +199,19 @@ fn is_like_a_heading(line: Str) -> Bool {
   ) >= 3
 }
 
+// Whether a line has a name, weights and percentages, even if no grain has that moisture. Such a
+// line isn't a heading, whatever its notes say.
+fn is_like_a_load(line: Str, columns: Columns) -> Bool {
+  cells = split_cells(line) catch BadLine { .. } { return false }
+  cells.size == columns.count
+    and not cells[columns.name].is_empty()
+    and parse_weight(cells[columns.loaded]) is some(loaded)
+    and parse_weight(cells[columns.empty]) is some(empty)
+    and empty < loaded
+    and parse_percent(cells[columns.moisture]) is not none
+    and parse_percent(cells[columns.dockage]) is not none
+}
+
 // Files that were joined leave a heading among the loads. Unless it has the same columns, the loads
 // below it would be read from the wrong ones.
 fn changes_columns(row: Row, line: Str, columns: Columns) -> Bool {
@@ -200,6 +221,7 @@ fn changes_columns(row: Row, line: Str, columns: Columns) -> Bool {
   }
 
   if row.readings is :possible(_) or not is_like_a_heading(line) { return false }
+  if is_like_a_load(line, columns) { return false }
   named = read_columns(line) catch BadLine { .. } { return true }
   named != columns
 }

@@ -46,16 +46,19 @@ test "a point between thousands is never read as a decimal point" (thousands: u1
   expect loaded_weight_of(pounds.with_commas().replace(",", ".")) is none
 }
 
-test "a percentage has to be from 0 to 100, and is never rounded" {
+test "a percentage has to be in its range, and is never rounded" {
   cell = each("", "%", "-0.1", "100.0001", "15.00001", "15,5", "wet", "NaN")
-  reason = "\"{cell}\" isn't a percentage from 0 to 100, with up to 4 decimals"
-  expect readings_of("A,2,1,\"{cell}\",1") == :impossible("moisture {reason}")
-  expect readings_of("A,2,1,15,\"{cell}\"") == :impossible("dockage {reason}")
+  expect readings_of("A,2,1,\"{cell}\",1")
+    == :impossible("moisture \"{cell}\" isn't a percentage from 1 to 60, with up to 4 decimals")
+  expect readings_of("A,2,1,15,\"{cell}\"")
+    == :impossible("dockage \"{cell}\" isn't a percentage from 0 to 100, with up to 4 decimals")
 }
 
 test "readings at the limits are possible" {
-  expect readings_of("A,1000000,1,100,0")
-    == :possible(Load { loaded: 1_000_000, empty: 1, moisture: 100, dockage: 0 })
+  expect readings_of("A,1000000,1,60,0")
+    == :possible(Load { loaded: 1_000_000, empty: 1, moisture: 60, dockage: 0 })
+  expect readings_of("A,2,1,1,100")
+    == :possible(Load { loaded: 2, empty: 1, moisture: 1, dockage: 100 })
 }
 
 test "a truck has to be heavier loaded than empty" {
@@ -126,6 +129,13 @@ test "a repeated heading, or a bad line with a column's name in it, is only refu
   rows = read("{heading}{line}\nB,80000,26000,18.5,2\n")
   expect rows.size == 2 and rows[0].readings is :impossible(_)
   expect rows[1].readings == :possible(wet_load)
+}
+
+test "a load with unreal moisture is only refused, even if its note is like a heading" {
+  moisture = each("0", "0.185", "100")
+  rows = read("note,{heading}\"empty, moisture, dockage\",A,80000,26000,{moisture},2\n")
+  reason = "moisture \"{moisture}\" isn't a percentage from 1 to 60, with up to 4 decimals"
+  expect rows.map(row => row.readings) == [:impossible(reason)]
 }
 
 // The rest writes files as different programs would, and joins them end to end.

@@ -6,6 +6,8 @@ const corn = Terms {
   order: [:dockage, :moisture, :handling],
 }
 
+const steep = Terms { ..corn, shrink_per_point: 2.5 }
+
 fn ticket_for(lines: Str, terms: Terms = corn) -> Ticket {
   write(loads.read("load,loaded,empty,moisture,dockage\n{lines}"), terms)
 }
@@ -54,10 +56,10 @@ test "a ticket shows the terms, and the working for each load" {
 }
 
 test "a refused load keeps its place, and has no figures" {
-  ticket = ticket_for("A,80000,26000,90,2\n,2,1,15,0\nC,80000,26000,18.5,2\n")
+  ticket = ticket_for("A,80000,26000,56,2\n,2,1,15,0\nC,80000,26000,18.5,2\n", steep)
   expect ticket.text.contains("""
     Load A (line 2)
-      REFUSED: at 90% moisture, shrink would be more than the load
+      REFUSED: at 56% moisture, shrink would be more than the load
 
     Line 3
       REFUSED: the load has no name
@@ -65,7 +67,7 @@ test "a refused load keeps its place, and has no figures" {
     Load C (line 4)
     """)
   expect ticket.refusals == [
-    "Load A (line 2): at 90% moisture, shrink would be more than the load",
+    "Load A (line 2): at 56% moisture, shrink would be more than the load",
     "Line 3: the load has no name",
   ]
 }
@@ -93,7 +95,7 @@ test "moisture that no grain has is refused, and its limits are paid" {
 }
 
 test "the total says how many refused loads it leaves out" {
-  expect ticket_for("A,80000,26000,90,2\nB,80000,26000,18.5,2\n").text
+  expect ticket_for("A,80000,26000,56,2\nB,80000,26000,18.5,2\n", steep).text
     .contains("Total of 1 load, leaving out 1 REFUSED\n  Delivered             54,000 lb\n")
   expect ticket_for("").text.contains("Total of 0 loads\n")
 }
