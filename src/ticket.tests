@@ -94,6 +94,28 @@ test "moisture that no grain has is refused, and its limits are paid" {
   expect ticket.totals.loads == 2 and ticket.totals.bushels == 1476.41
 }
 
+test "a spreadsheet's row of totals isn't paid" {
+  ticket = ticket_for("""
+    101,80000,26000,18.5,2
+    102,70000,26000,16,1
+    Total,150000,52000,17.25,1.5
+    Total,150000,52000,17.25,1.5
+    SUBTOTAL,150000,52000,34.5,3
+    Grand Total,150000,52000,17.25,1.5
+    totals,150000,52000,17.25,1.5
+    Total,150000,52000,,
+    """)
+  expect ticket.totals.loads == 2 and ticket.totals.bushels == 1657.33
+  expect ticket.refusals == [
+    "Load Total (line 4): this is a row of totals, not a load",
+    "Load Total (line 5): this is a row of totals, not a load",
+    "Load SUBTOTAL (line 6): this is a row of totals, not a load",
+    "Load Grand Total (line 7): this is a row of totals, not a load",
+    "Load totals (line 8): this is a row of totals, not a load",
+    "Load Total (line 9): moisture \"\" isn't a percentage from 1 to 60, with up to 4 decimals",
+  ]
+}
+
 test "the total says how many refused loads it leaves out" {
   expect ticket_for("A,80000,26000,56,2\nB,80000,26000,18.5,2\n", steep).text
     .contains("Total of 1 load, leaving out 1 REFUSED\n  Delivered             54,000 lb\n")
