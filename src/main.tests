@@ -143,8 +143,27 @@ table Blank | text: Str {
   both      | " , ,"
 }
 
-type Name = ann | bo | cy  // With only three, loads often share a name.
-type Line = load(Name, Truck) | spoiled(Name, Truck, Slip) | blank(Blank)
+// With so few, loads often share a name.
+table Name  | text: Str {
+  ann       | "ann"
+  total_ag  | "Total Ag 7"
+  ag_total  | "Ag total"
+  subtotals | "subtotals"
+}
+
+table TotalsName | text: Str {
+  total          | "total"
+  totals         | "totals"
+  subtotal       | "subtotal"
+  grand_total    | "grand total"
+}
+
+type Line =
+  | load(Name, Truck)
+  | spoiled(Name, Truck, Slip)
+  | totals(TotalsName, capitals: u16, Truck)
+  | blank(Blank)
+
 type LoadFile { above_heading: List<Blank>, lines: List<Line>, has_crlf: Bool, ends_line: Bool }
 
 const whole_load = 10_000_000_000  // 100%, as a rate
@@ -182,9 +201,19 @@ table title_of(word: Str) -> Str {
   else       => "Handling loss"
 }
 
-fn cells_of(name: Name, truck: Truck) -> List<Text> {
+// Each bit of `capitals` gives the case of one letter.
+fn TotalsName.spelled(self, capitals: u16) -> Text {
+  List
+    .filled_by(@text.size, at => {
+      letter = @text[at..at + 1]
+      if ((capitals >> at) & 1) == 1 { letter.upper_ascii() } else { Text(letter) }
+    })
+    .join("")
+}
+
+fn cells_of(name: Str, truck: Truck) -> List<Text> {
   loaded = truck.empty + truck.grain
-  [name.name, "{loaded}", "{truck.empty}", written(truck.moisture), written(truck.dockage)]
+  [name, "{loaded}", "{truck.empty}", written(truck.moisture), written(truck.dockage)]
 }
 
 // Returns a truck's line with a slip in it, and the reason that it has to be refused for.
@@ -195,7 +224,7 @@ fn spoil(name: Name, truck: Truck, slip: Slip) -> (Text, Text) {
   loaded = (truck.empty + truck.grain).with_commas()
   empty = truck.empty.with_commas()
 
-  var cells = cells_of(name, truck)
+  var cells = cells_of(name.text, truck)
   match slip {
     :weights_swapped => cells.swap(1, 2)
     :no_grain => cells[1] = cells[2]
@@ -212,7 +241,7 @@ fn spoil(name: Name, truck: Truck, slip: Slip) -> (Text, Text) {
     :missing_cell => cells.truncate(4)
     :extra_cell => cells.push("")
     :unclosed_quote => cells[0] = "\"{cells[0]}"
-    :two_loads_joined_by_cr => cells[4] += "\r{cells_of(name, truck).join(",")}"
+    :two_loads_joined_by_cr => cells[4] += "\r{cells_of(name.text, truck).join(",")}"
   }
 
   reason: Text = match slip {
@@ -237,8 +266,9 @@ fn LoadFile.text(self) -> Text {
   lines.push(heading.trim())
   for line in @lines {
     lines.push(match line {
-      :load(name, truck) => cells_of(name, truck).join(",")
+      :load(name, truck) => cells_of(name.text, truck).join(",")
       :spoiled(name, truck, slip) => spoil(name, truck, slip).0
+      :totals(name, capitals, truck) => cells_of(name.spelled(capitals), truck).join(",")
       :blank(blank) => blank.text
     })
   }
@@ -335,20 +365,26 @@ fn expect_to_add_back(section: Str) {
 
 type Verdict = paid(WorkedLoad) | refused(reason: Text)
 
+fn verdict_by_hand(truck: Truck, buyer: Buyer, order: Str) -> Verdict {
+  if load_by_hand(truck, buyer, order) is some(worked) { return :paid(worked) }
+  :refused("at {shortened(truck.moisture)}% moisture, shrink would be more than the load")
+}
+
 // Returns a line's title and what becomes of it, or none if it gets no place on the ticket.
 fn line_by_hand(line: Line, number: Int, buyer: Buyer, order: Str) -> (Text, Verdict)? {
   match line {
     :blank(_) => none
     :spoiled(name, truck, slip) => {
       is_nameless = slip is :no_name | :unclosed_quote | :two_loads_joined_by_cr
-      title = if is_nameless { "Line {number}" } else { "Load {name} (line {number})" }
+      title = if is_nameless { "Line {number}" } else { "Load {name.text} (line {number})" }
       (title, :refused(spoil(name, truck, slip).1))
     }
-    :load(name, truck) => {
-      title = "Load {name} (line {number})"
-      if load_by_hand(truck, buyer, order) is some(worked) { return (title, :paid(worked)) }
-      reason = "at {shortened(truck.moisture)}% moisture, shrink would be more than the load"
-      (title, :refused(reason))
+    :load(name, truck) => ("Load {name.text} (line {number})", verdict_by_hand(truck, buyer, order))
+    :totals(name, capitals, truck) => {
+      title = "Load {name.spelled(capitals)} (line {number})"
+      verdict = verdict_by_hand(truck, buyer, order)
+      if verdict is :refused(_) { return (title, verdict) }
+      (title, :refused("this is a row of totals, not a load"))
     }
   }
 }
@@ -397,10 +433,13 @@ test "a printed ticket checks out by hand" (file: LoadFile, buyer: Buyer) with s
 test "each kind of slip is refused, and the loads around it are paid" with scenarios {
   buyer = Buyer { standard: 150_001, shrink: 24_003, handling: 5007, per_bushel: 5601 }
   truck = Truck { empty: 26_000, grain: 54_000, moisture: 185_432, dockage: 21_234 }
-  var lines: List<Line> = [:load(:ann, Truck { ..truck, moisture: 600_000 })]
-  for slip in Slip.all { lines += [:spoiled(:bo, truck, slip), :load(:bo, truck)] }
+  too_wet = Truck { ..truck, moisture: 600_000 }
+  var lines: List<Line> = [:load(:ann, too_wet), :totals(:total, 0, too_wet)]
+  for name in TotalsName.all { lines.push(:totals(name, 0b101, truck)) }
+  for name in Name.all { lines.push(:load(name, truck)) }
+  for slip in Slip.all { lines += [:spoiled(:ann, truck, slip), :load(:ann, truck)] }
   for blank in Blank.all {
-    lines += [:blank(blank), :load(:cy, Truck { ..truck, moisture: 10_000 })]
+    lines += [:blank(blank), :load(:ann, Truck { ..truck, moisture: 10_000 })]
   }
 
   file = LoadFile {

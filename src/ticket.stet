@@ -116,9 +116,18 @@ fn Ticket.add(edit self, row: Row, terms: Terms) {
   @totals.add(settlement)
 }
 
+// The names are README.md's, and are written out so that they don't move with the code's.
+spec fn is_named_as_totals(row: Row) -> Bool {
+  row.name.equals_no_case_ascii("total")
+    or row.name.equals_no_case_ascii("totals")
+    or row.name.equals_no_case_ascii("subtotal")
+    or row.name.equals_no_case_ascii("grand total")
+}
+
 // What a row has to be paid, or none if it has to be refused.
 spec fn owed(row: Row, terms: Terms) -> Settlement? {
   :possible(load) = row.readings else return none
+  if is_named_as_totals(row) { return none }
   if grain.settle(load, terms) returns settlement { settlement } else { none }
 }
 
