@@ -2,8 +2,7 @@
 
 ## Open questions
 - **Should a load's name be unique, or have a fixed form?** Here it's only a label. So a load that's
-  entered twice is paid twice, and a spreadsheet's Total row is paid as one more load if it has all
-  four readings. Neither gives a warning. Refusing a repeated name would stop the first, but would
+  entered twice is paid twice, with no warning. Refusing a repeated name would stop that, but would
   rule out truck numbers as names.
 
 ## Rules that must always hold
@@ -16,7 +15,8 @@
 5. My payable weight is never more than I delivered or less than nothing, and wetter or dirtier
    grain never pays better.
 6. An impossible reading is never paid on, and no load goes missing from the ticket unannounced.
-7. A load with moisture outside 1 to 60 is never paid.
+7. A row with moisture outside 1 to 60 is never paid, and nor is one named total, totals, subtotal
+   or grand total, in any case.
 
 ## Other rules that a user would notice
 - Part of a point of moisture is charged in proportion: 0.5 points over at 1.4% a point is 0.7%.

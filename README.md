@@ -46,7 +46,11 @@ The other loads are still paid. These are impossible:
 Nothing checks that a possible reading is true. Moisture of 1.85 that was meant as 18.5 is paid as
 dry grain, and dockage of 0.02 that was meant as 2% is taken as 0.02%.
 
-A line that's repeated, or a spreadsheet's row of totals, is paid like any other load.
+A spreadsheet's row of totals is refused too, if its whole name is `total`, `totals`, `subtotal` or
+`grand total`, in any case. Other names are paid, such as `Total Ag 7`. So a row of totals that's
+named `Total:`, `Sum` or `Monday total` isn't caught.
+
+A line that's repeated is paid like any other load.
 
 The last line needs no line ending, so a file that's cut short in its last cell can't be noticed.
 Dockage of 12 would be read as 1.
@@ -91,7 +95,7 @@ For every ticket (src/ticket.stet):
 
 - Each line that was read has one place between the terms and the totals, in the file's order. It's
   paid there by the arithmetic above, or else refused, and never both. It's refused exactly when it
-  wasn't taken as a load, or its shrink would be over 100%.
+  wasn't taken as a load, its shrink would be over 100%, or it has one of the four names for totals.
 - The loads paid and the loads refused add up to the number of those lines.
 - Each total, including the bushels, is the sum of that figure over the paid loads.
 - The total deductions and total payable weight add up to the total delivered, and the total payable

@@ -1,6 +1,6 @@
 // Lays out the ticket, with the working beside each figure so that it can be checked by hand.
 import printf
-import ./grain { Bushels, Deduction, Load, Settlement, Step, Terms }
+import ./grain { Bushels, Deduction, Load, Moisture, Settlement, Step, Terms }
 import ./loads { Row }
 
 // `refusals` has a message for each load that the ticket shows as refused.
@@ -94,24 +94,38 @@ fn row_title(row: Row) -> Text {
   "Load {printf.replace_control_chars(row.name)} (line {row.line})"
 }
 
-// Why a row is refused, if it is. A possible load is refused only for being too wet.
-fn reason_shown(row: Row) -> Text {
-  match row.readings {
+type Refusal = impossible(reason: Text) | too_wet(Moisture) | row_of_totals
+
+fn reason_shown(refusal: Refusal) -> Text {
+  match refusal {
     :impossible(reason) => printf.replace_control_chars(reason)
-    :possible(load) => "at {short(load.moisture)}% moisture, shrink would be more than the load"
+    :too_wet(moisture) => "at {short(moisture)}% moisture, shrink would be more than the load"
+    :row_of_totals => "this is a row of totals, not a load"
   }
 }
 
-fn Ticket.refuse(edit self, row: Row) {
-  shown = reason_shown(row)
+fn is_row_of_totals(row: Row) -> Bool {
+  ["total", "totals", "subtotal", "grand total"].any(name => row.name.equals_no_case_ascii(name))
+}
+
+fn Ticket.refuse(edit self, row: Row, refusal: Refusal) {
+  shown = reason_shown(refusal)
   @text += "  REFUSED: {shown}\n"
   @refusals.push("{row_title(row)}: {shown}")
 }
 
 fn Ticket.add(edit self, row: Row, terms: Terms) {
   @text += "\n{row_title(row)}\n"
-  :possible(load) = row.readings else return @refuse(row)
-  settlement = grain.settle(load, terms) catch grain.TooWet {} { return @refuse(row) }
+  load = match row.readings {
+    :possible(load) => load
+    :impossible(reason) => return @refuse(row, :impossible(reason))
+  }
+
+  settlement = grain.settle(load, terms) catch grain.TooWet {} {
+    return @refuse(row, :too_wet(load.moisture))
+  }
+
+  if is_row_of_totals(row) { return @refuse(row, :row_of_totals) }
   @text += settled_lines(load, settlement, terms)
   @totals.add(settlement)
 }
@@ -129,6 +143,15 @@ spec fn owed(row: Row, terms: Terms) -> Settlement? {
   :possible(load) = row.readings else return none
   if is_named_as_totals(row) { return none }
   if grain.settle(load, terms) returns settlement { settlement } else { none }
+}
+
+// Why a row that's owed nothing is refused. A fault in its readings comes first.
+spec fn refusal_of(row: Row, terms: Terms) -> Refusal {
+  match row.readings {
+    :impossible(reason) => :impossible(reason)
+    :possible(load) if grain.settle(load, terms) fails => :too_wet(load.moisture)
+    :possible(_) => :row_of_totals
+  }
 }
 
 // The sum of one figure over the rows that are paid. A refused row adds nothing.
@@ -151,13 +174,15 @@ spec fn section_of(row: Row, terms: Terms) -> [u8] {
   body = if row.readings is :possible(load) and owed(row, terms) is some(settlement) {
     settled_lines(load, settlement, terms).bytes
   } else {
-    "  REFUSED: {reason_shown(row)}\n".bytes
+    "  REFUSED: {reason_shown(refusal_of(row, terms))}\n".bytes
   }
 
   "\n{row_title(row)}\n".bytes + body
 }
 
-spec fn announcement_of(row: Row) -> [u8] { "{row_title(row)}: {reason_shown(row)}".bytes }
+spec fn announcement_of(row: Row, terms: Terms) -> [u8] {
+  "{row_title(row)}: {reason_shown(refusal_of(row, terms))}".bytes
+}
 
 spec fn weighed_in(row: Row) -> Int {
   if row.readings is :possible(load) { load.loaded - load.empty } else { 0 }
@@ -175,7 +200,8 @@ pub fn write(rows: [Row], terms: Terms) -> Ticket {
       + totals_section(result.totals, result.refusals.size, terms).bytes
 
   // Each refused row is announced once, and every other row is paid.
-  claim result.refusals.map(message => message.bytes) == refused.map(row => announcement_of(row))
+  claim result.refusals.map(message => message.bytes)
+    == refused.map(row => announcement_of(row, terms))
   claim result.totals.loads + result.refusals.size == rows.size
 
   // The buyer never pays for more grain than the possible loads left on the scale.
