@@ -116,6 +116,53 @@ test "a spreadsheet's row of totals isn't paid" {
   ]
 }
 
+test "a load that's entered twice is paid once" {
+  ticket = ticket_for("101,80000,26000,18.5,2\n".repeat(2))
+  expect ticket.totals.loads == 1 and ticket.totals.bushels == 894.20
+  expect ticket.refusals == ["Load 101 (line 3): this line repeats line 2"]
+}
+
+test "a repeat names the paid line, however far above, and whatever its quotes and spaces" {
+  ticket = ticket_for("""
+    101,80000,26000,18.5,2
+    102,61240,24180,13.9,0.8
+
+    "101", 80000 ,26000,18.5,2\r
+    102,61240,24180,13.9,0.8
+    101,80000,26000,18.5,2
+    """)
+  expect ticket.totals.loads == 2 and ticket.totals.bushels == 1547.41
+  expect ticket.refusals == [
+    "Load 101 (line 5): this line repeats line 2",
+    "Load 102 (line 6): this line repeats line 3",
+    "Load 101 (line 7): this line repeats line 2",
+  ]
+}
+
+test "lines that differ in any cell are all paid" {
+  rows = loads.read("""
+    load,loaded,empty,moisture,dockage,time
+    7,80000,26000,18.5,2,08:10
+    7,80000,26000,18.5,2,09:45
+    7,80000,26000,18.5,2.0,09:45
+    Total Ag 7,70000,26000,16,1,10:00
+    """)
+  ticket = write(rows, corn)
+  expect ticket.refusals.is_empty()
+  expect ticket.totals.loads == 4 and ticket.totals.bushels == 3445.73
+}
+
+test "a refused line that's repeated is refused for its own fault again" {
+  ticket =
+    ticket_for("101,26000,80000,18.5,2\n".repeat(2) + "102,80000,26000,56,2\n".repeat(2), steep)
+  expect ticket.refusals == [
+    "Load 101 (line 2): loaded weight 26,000 isn't above empty weight 80,000",
+    "Load 101 (line 3): loaded weight 26,000 isn't above empty weight 80,000",
+    "Load 102 (line 4): at 56% moisture, shrink would be more than the load",
+    "Load 102 (line 5): at 56% moisture, shrink would be more than the load",
+  ]
+}
+
 test "the total says how many refused loads it leaves out" {
   expect ticket_for("A,80000,26000,56,2\nB,80000,26000,18.5,2\n", steep).text
     .contains("Total of 1 load, leaving out 1 REFUSED\n  Delivered             54,000 lb\n")
