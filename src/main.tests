@@ -277,6 +277,21 @@ fn LoadFile.text(self) -> Text {
   lines.join(if @has_crlf { "\r\n" } else { "\n" })
 }
 
+fn LoadFile.number_of(self, at: Int) -> Int { @above_heading.size + 2 + at }
+
+// Enters a line again, above or below itself. Both numbers wrap around the file.
+type Repeat { line: u8, place: u8 }
+
+fn LoadFile.with_repeats(self, repeats: [Repeat]) -> LoadFile {
+  if @lines.is_empty() { return self }
+  var lines = copy @lines
+  for repeat in repeats {
+    lines.insert(Int(repeat.place) % (lines.size + 1), @lines[Int(repeat.line) % @lines.size])
+  }
+
+  LoadFile { ..self, lines }
+}
+
 fn terms_by_hand(buyer: Buyer, order: Str) -> List<Text> {
   [
     "GRAIN TICKET",
@@ -389,6 +404,15 @@ fn line_by_hand(line: Line, number: Int, buyer: Buyer, order: Str) -> (Text, Ver
   }
 }
 
+// Of identical lines that could be paid, only the first is.
+fn unless_repeated(verdict: Verdict, file: LoadFile, at: Int) -> Verdict {
+  if verdict is :paid(_) and file.lines[..at].find(file.lines[at]) is some(first) {
+    return :refused("this line repeats line {file.number_of(first)}")
+  }
+
+  verdict
+}
+
 fn expect_ticket_to_check_out(file: LoadFile, buyer: Buyer, order: Str) {
   arguments = "- --standard {written(buyer.standard)} --shrink {written(buyer.shrink)} "
     + "--handling {written(buyer.handling)} --pounds-per-bushel {written(buyer.per_bushel, 2)} "
@@ -400,12 +424,11 @@ fn expect_ticket_to_check_out(file: LoadFile, buyer: Buyer, order: Str) {
 
   var paid = List<WorkedLoad>(), refusals = List<Text>()
   for at, line in file.lines {
-    number = file.above_heading.size + 2 + at
-    (title, verdict) = line_by_hand(line, number, buyer, order) else continue
+    (title, verdict) = line_by_hand(line, file.number_of(at), buyer, order) else continue
     section = sections[1 + paid.size + refusals.size]
     printed = printed_lines(section)
     expect printed[0] == title
-    match verdict {
+    match unless_repeated(verdict, file, at) {
       :paid(worked) => {
         expect printed[1..] == worked.lines
         expect_to_add_back(section)
@@ -425,11 +448,13 @@ fn expect_ticket_to_check_out(file: LoadFile, buyer: Buyer, order: Str) {
   expect result.exit_code == if refusals.is_empty() { 0 } else { 1 }
 }
 
-test "a printed ticket checks out by hand" (file: LoadFile, buyer: Buyer) with scenarios {
-  with_tool(() => for order in orders { expect_ticket_to_check_out(file, buyer, order) })
+test "a printed ticket checks out by hand" (file: LoadFile, repeats: List<Repeat>, buyer: Buyer)
+    with scenarios {
+  entered = file.with_repeats(repeats)
+  with_tool(() => for order in orders { expect_ticket_to_check_out(entered, buyer, order) })
 }
 
-// Generated files may miss a kind of line, so this one has them all.
+// Generated files may miss a kind of line, so this one has them all, twice.
 test "each kind of slip is refused, and the loads around it are paid" with scenarios {
   buyer = Buyer { standard: 150_001, shrink: 24_003, handling: 5007, per_bushel: 5601 }
   truck = Truck { empty: 26_000, grain: 54_000, moisture: 185_432, dockage: 21_234 }
@@ -437,14 +462,17 @@ test "each kind of slip is refused, and the loads around it are paid" with scena
   var lines: List<Line> = [:load(:ann, too_wet), :totals(:total, 0, too_wet)]
   for name in TotalsName.all { lines.push(:totals(name, 0b101, truck)) }
   for name in Name.all { lines.push(:load(name, truck)) }
-  for slip in Slip.all { lines += [:spoiled(:ann, truck, slip), :load(:ann, truck)] }
-  for blank in Blank.all {
-    lines += [:blank(blank), :load(:ann, Truck { ..truck, moisture: 10_000 })]
+  for at, slip in Slip.all {
+    lines += [:spoiled(:ann, truck, slip), :load(:ann, Truck { ..truck, grain: 50_000 + at })]
+  }
+
+  for at, blank in Blank.all {
+    lines += [:blank(blank), :load(:ann, Truck { ..truck, moisture: 10_000 + at })]
   }
 
   file = LoadFile {
     above_heading: Blank.all,
-    lines,
+    lines: lines + lines,
     has_crlf: each(false, true),
     ends_line: each(false, true),
   }

@@ -171,11 +171,68 @@ test "the total says how many refused loads it leaves out" {
 
 test "the total adds the printed bushels, and doesn't round again" {
   // Each pound is 0.02 bushels, though three together would be 0.05.
-  expect ticket_for("A,2,1,15,0\n".repeat(3)).text.contains(" 0.06 bu   the sum")
+  expect ticket_for("A,2,1,15,0\nB,2,1,15,0\nC,2,1,15,0\n").text.contains(" 0.06 bu   the sum")
 }
 
 test "a cell can't send control codes to the terminal" {
   ticket = ticket_for("A\u{1b}[2J,2,1,15,0\nB,\u{1b}[2J,1,15,0\n")
   expect ticket.text.count("\u{fffd}[2J") == 2
   expect not ticket.text.contains("\u{1b}")
+}
+
+// The rest enters lines that are the same or nearly so, and writes their cells in different ways.
+table Entry   | cells: [Str; 7] {
+  plain       | ["ab", "80000", "26000", "18.5", "2", "x", "y z"]
+  other_name  | ["AB", "80000", "26000", "18.5", "2", "x", "y z"]
+  commas      | ["ab", "80,000", "26000", "18.5", "2", "x", "y z"]
+  other_empty | ["ab", "80000", "26001", "18.5", "2", "x", "y z"]
+  percent     | ["ab", "80000", "26000", "18.5%", "2", "x", "y z"]
+  point_zero  | ["ab", "80000", "26000", "18.5", "2.0", "x", "y z"]
+  two_spaces  | ["ab", "80000", "26000", "18.5", "2", "x", "y  z"]
+  moved_note  | ["ab", "80000", "26000", "18.5", "2", "", "xy z"]
+  comma_left  | ["ab", "80000", "26000", "18.5", "2", "x,y", "z"]
+  comma_right | ["ab", "80000", "26000", "18.5", "2", "x", "y,z"]
+}
+
+type Style { is_quoted: Bool, has_spaces: Bool }
+type Entered { entry: Entry, styles: [Style; 7] }
+
+fn Style.written(self, cell: Str) -> Text {
+  spaced = if @has_spaces { " {cell}\t" } else { Text(cell) }
+  if @is_quoted or cell.has(',') { "\"{spaced}\"" } else { spaced }
+}
+
+fn Entered.text(self) -> Text {
+  List.filled_by(7, at => @styles[at].written(@entry.cells[at])).join(",")
+}
+
+fn ticket_of(lines: [Entered]) -> Ticket {
+  text = lines.map(line => line.text()).join("\n")
+  write(loads.read("load,loaded,empty,moisture,dockage,farm,note\n{text}"), corn)
+}
+
+test "each different line is paid once, and its repeats point to it" (lines: List<Entered>) {
+  var repeats = List<Text>()
+  for at, line in lines {
+    first = lines[..at].find_where(above => above.entry == line.entry) else continue
+    repeats.push("Load {line.entry.cells[0]} (line {at + 2}): this line repeats line {first + 2}")
+  }
+
+  ticket = ticket_of(lines)
+  expect ticket.refusals == repeats
+  expect ticket.totals.loads == Entry.all.count(entry => lines.any(line => line.entry == entry))
+}
+
+test "repeating a line anywhere never changes the totals" (
+  lines: List<Entered>,
+  styles: [Style; 7],
+) {
+  totals = ticket_of(lines).totals
+  for line in lines.first_items(3) {
+    for place in 0..=lines.size {
+      var longer = copy lines
+      longer.insert(place, Entered { ..line, styles })
+      expect ticket_of(longer).totals == totals
+    }
+  }
 }
