@@ -1,10 +1,5 @@
 # Notes
 
-## Open questions
-- **Should a load's name be unique, or have a fixed form?** Here it's only a label. So a load that's
-  entered twice is paid twice, with no warning. Refusing a repeated name would stop that, but would
-  rule out truck numbers as names.
-
 ## Rules that must always hold
 1. The deductions and the payable weight on my ticket add back to what I delivered, exactly, and
    what I delivered is my loaded weight less my empty weight.
@@ -17,6 +12,8 @@
 6. An impossible reading is never paid on, and no load goes missing from the ticket unannounced.
 7. A row with moisture outside 1 to 60 is never paid, and nor is one named total, totals, subtotal
    or grand total, in any case.
+8. A line is paid once at most, however often it's repeated, and repeating it never changes what's
+   paid. Every other possible load is paid, unless its shrink would be over 100%.
 
 ## Other rules that a user would notice
 - Part of a point of moisture is charged in proportion: 0.5 points over at 1.4% a point is 0.7%.
@@ -35,7 +32,10 @@
   lines all end in CR gives no ticket.
 - The last line needs no line ending, since some programs leave it off.
 - A line that has no load name, or more or fewer cells than the heading, is refused.
-- A load's name is only a label, such as a truck's number. Two loads with one name are both paid.
+- A load's name is only a label, such as a truck's number. Two loads with one name are both paid,
+  if any other cell differs.
+- Spaces around a cell are dropped, and so are those just inside its quotes. A line with a space
+  outside a cell's quotes can't be split, and is refused for that, even if it's a repeat.
 - In the file, a weight may have thousands commas if it's quoted, and a reading may end in %.
   A reading may also have an exponent, so 1e1 is 10%, but a weight may not.
 - A weight may end in a point and zeros, as 80000.0 does. One such as 26.000 is refused, since it

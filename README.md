@@ -50,7 +50,14 @@ A spreadsheet's row of totals is refused too, if its whole name is `total`, `tot
 `grand total`, in any case. Other names are paid, such as `Total Ag 7`. So a row of totals that's
 named `Total:`, `Sum` or `Monday total` isn't caught.
 
-A line that's repeated is paid like any other load.
+A line is refused as a repeat if every cell, in ignored columns too, has the same text as on an
+earlier line that was paid, however far above. Quotes and spaces around a cell don't count. Lines
+that differ in any cell are both paid, even by `2` against `2.0`. So a load that's entered again
+with any change isn't caught, and nor is one that was paid on another ticket. If two real loads
+match in every cell, the second is refused, so add a column such as the time to tell them apart.
+
+A line that has a bad reading, or too much shrink, is refused for that, and not as a row of totals
+or a repeat.
 
 The last line needs no line ending, so a file that's cut short in its last cell can't be noticed.
 Dockage of 12 would be read as 1.
@@ -95,7 +102,8 @@ For every ticket (src/ticket.stet):
 
 - Each line that was read has one place between the terms and the totals, in the file's order. It's
   paid there by the arithmetic above, or else refused, and never both. It's refused exactly when it
-  wasn't taken as a load, its shrink would be over 100%, or it has one of the four names for totals.
+  wasn't taken as a load, its shrink would be over 100%, it has one of the four names for totals, or
+  an earlier paid line has the same cells.
 - The loads paid and the loads refused add up to the number of those lines.
 - Each total, including the bushels, is the sum of that figure over the paid loads.
 - The total deductions and total payable weight add up to the total delivered, and the total payable

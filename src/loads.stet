@@ -5,8 +5,9 @@ import ./grain { FourPlaces, Load, Moisture, Percent, ScaleWeight, max_pounds }
 
 pub type Readings = possible(Load) | impossible(reason: Text)
 
-// `name` is empty if the line has none, or can't be split into cells.
-pub data Row { line: Size, name: Text, readings: Readings }
+// `cells` has every column, without the quotes and spaces around each cell. It's empty if the line
+// can't be split, and `name` is empty then or if the line has none.
+pub data Row { line: Size, name: Text, cells: List<Text>, readings: Readings }
 
 // No load can be read from the file.
 pub data BadFile { reason: Text }
@@ -172,22 +173,22 @@ fn read_row(line: Size, text: Str, columns: Columns) -> Row {
   claim (result.readings is :possible(_))
     == (split_cells(text) returns all and is_possible(all, columns))
 
-  // The load has the name and the readings that its line has, unrounded.
+  // The load has the cells, the name and the readings that its line has, unrounded.
   claim if result.readings is :possible(found) {
     all = split_cells(text)
-    result.name == all[columns.name] and is_as_written(found, all, columns)
+    result.cells == all and result.name == all[columns.name] and is_as_written(found, all, columns)
   }
 
   cells = split_cells(text) catch e {
-    return Row { line, name: "", readings: :impossible(e.reason) }
+    return Row { line, name: "", cells: [], readings: :impossible(e.reason) }
   }
 
-  name = cells.get(columns.name) else ""
+  name: Text = cells.get(columns.name) else ""
   load = read_load(cells, columns) catch e {
-    return Row { line, name, readings: :impossible(e.reason) }
+    return Row { line, name, cells, readings: :impossible(e.reason) }
   }
 
-  Row { line, name, readings: :possible(load) }
+  Row { line, name, cells, readings: :possible(load) }
 }
 
 // Whether a line names most of the five columns. It isn't split as CSV, since a heading may be

@@ -11,7 +11,8 @@ test "a load's readings are read back as they were written" (load: Load) {
 test "a spreadsheet's file is read, whatever its columns' order" {
   file = "\u{feff}\r\nDockage, Farm ,EMPTY,Loaded,Moisture, Load\r\n,,,,,\r\n"
     + "2%,Hill,\"26,000\", 80000 ,18.50%,\"Ng, 7\"\r\n"
-  expect read(file) == [Row { line: 4, name: "Ng, 7", readings: :possible(wet_load) }]
+  cells: List<Text> = ["2%", "Hill", "26,000", "80000", "18.50%", "Ng, 7"]
+  expect read(file) == [Row { line: 4, name: "Ng, 7", cells, readings: :possible(wet_load) }]
 }
 
 test "a weight has to be whole pounds that a truck could weigh" {
@@ -78,7 +79,7 @@ test "a line needs a name, and a cell for each heading" {
 test "a line that ends before its name is refused" {
   readings = Readings.impossible("the line has 4 cells, and the heading has 5")
   expect read("loaded,empty,moisture,dockage,load\n80000,26000,18.5,2\n")
-    == [Row { line: 2, name: "", readings }]
+    == [Row { line: 2, name: "", cells: ["80000", "26000", "18.5", "2"], readings }]
 }
 
 test "stray quotes don't swallow the loads between them" {

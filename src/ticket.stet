@@ -4,7 +4,12 @@ import ./grain { Bushels, Deduction, Load, Moisture, Settlement, Step, Terms }
 import ./loads { Row }
 
 // `refusals` has a message for each load that the ticket shows as refused.
-pub type Ticket { pub readonly text: Text, pub readonly refusals: List<Text>, totals: Totals }
+pub type Ticket {
+  pub readonly text: Text,
+  pub readonly refusals: List<Text>,
+  totals: Totals,
+  paid_lines: Map<List<Text>, Size>,  // the number of each paid line, by its cells
+}
 
 // Sums of the loads' printed figures. `deducted` is in the stated order.
 type Totals {
@@ -94,13 +99,14 @@ fn row_title(row: Row) -> Text {
   "Load {printf.replace_control_chars(row.name)} (line {row.line})"
 }
 
-type Refusal = impossible(reason: Text) | too_wet(Moisture) | row_of_totals
+type Refusal = impossible(reason: Text) | too_wet(Moisture) | row_of_totals | repeats(line: Size)
 
 fn reason_shown(refusal: Refusal) -> Text {
   match refusal {
     :impossible(reason) => printf.replace_control_chars(reason)
     :too_wet(moisture) => "at {short(moisture)}% moisture, shrink would be more than the load"
     :row_of_totals => "this is a row of totals, not a load"
+    :repeats(line) => "this line repeats line {line}"
   }
 }
 
@@ -126,6 +132,9 @@ fn Ticket.add(edit self, row: Row, terms: Terms) {
   }
 
   if is_row_of_totals(row) { return @refuse(row, :row_of_totals) }
+  if @paid_lines.get(row.cells) is some(line) { return @refuse(row, :repeats(line)) }
+
+  @paid_lines[row.cells] = row.line
   @text += settled_lines(load, settlement, terms)
   @totals.add(settlement)
 }
@@ -138,23 +147,36 @@ spec fn is_named_as_totals(row: Row) -> Bool {
     or row.name.equals_no_case_ascii("grand total")
 }
 
-// What a row has to be paid, or none if it has to be refused.
+// What a row has to be paid unless it's a repeat, or none if it has to be refused anyway.
 spec fn owed(row: Row, terms: Terms) -> Settlement? {
   :possible(load) = row.readings else return none
   if is_named_as_totals(row) { return none }
   if grain.settle(load, terms) returns settlement { settlement } else { none }
 }
 
-// Why a row that's owed nothing is refused. A fault in its readings comes first.
-spec fn refusal_of(row: Row, terms: Terms) -> Refusal {
+// The number of the line in `paid` that has these cells.
+spec fn line_with(cells: [Text], paid: [Row]) -> Size? {
+  paid.first_where(row => row.cells == cells)?.line
+}
+
+// Why a row has to be refused, if it does, when `paid` has the rows above it that were paid. A
+// fault in its readings comes first.
+spec fn refusal_of(row: Row, paid: [Row], terms: Terms) -> Refusal? {
   match row.readings {
     :impossible(reason) => :impossible(reason)
     :possible(load) if grain.settle(load, terms) fails => :too_wet(load.moisture)
-    :possible(_) => :row_of_totals
+    :possible(_) if is_named_as_totals(row) => :row_of_totals
+    :possible(_) => if line_with(row.cells, paid) is some(line) { :repeats(line) } else { none }
   }
 }
 
-// The sum of one figure over the rows that are paid. A refused row adds nothing.
+spec fn paid_rows(rows: [Row], terms: Terms) -> [Row] {
+  last = rows.last() else return []
+  above = paid_rows(rows[..rows.size - 1], terms)
+  if refusal_of(last, above, terms) is none { above + [last] } else { above }
+}
+
+// The sum of one figure over the rows. A row that's owed nothing adds nothing.
 spec fn sum_of(rows: [Row], terms: Terms, figure: fn(Settlement) -> Int) -> Int {
   rows.sum(row => if owed(row, terms) is some(settlement) { figure(settlement) } else { 0 })
 }
@@ -170,18 +192,29 @@ spec fn are_totals_of(totals: Totals, rows: [Row], terms: Terms) -> Bool {
 }
 
 // A row's place on the ticket: its title, and then either its figures or a refusal.
-spec fn section_of(row: Row, terms: Terms) -> [u8] {
-  body = if row.readings is :possible(load) and owed(row, terms) is some(settlement) {
+spec fn section_of(row: Row, paid: [Row], terms: Terms) -> [u8] {
+  body = if refusal_of(row, paid, terms) is some(refusal) {
+    "  REFUSED: {reason_shown(refusal)}\n".bytes
+  } else if row.readings is :possible(load) and owed(row, terms) is some(settlement) {
     settled_lines(load, settlement, terms).bytes
   } else {
-    "  REFUSED: {reason_shown(refusal_of(row, terms))}\n".bytes
+    []
   }
 
   "\n{row_title(row)}\n".bytes + body
 }
 
-spec fn announcement_of(row: Row, terms: Terms) -> [u8] {
-  "{row_title(row)}: {reason_shown(refusal_of(row, terms))}".bytes
+spec fn sections(rows: [Row], terms: Terms) -> [u8] {
+  last = rows.last() else return []
+  above = rows[..rows.size - 1]
+  sections(above, terms) + section_of(last, paid_rows(above, terms), terms)
+}
+
+spec fn announcements(rows: [Row], terms: Terms) -> [[u8]] {
+  last = rows.last() else return []
+  above = rows[..rows.size - 1]
+  refusal = refusal_of(last, paid_rows(above, terms), terms) else return announcements(above, terms)
+  announcements(above, terms) + ["{row_title(last)}: {reason_shown(refusal)}".bytes]
 }
 
 spec fn weighed_in(row: Row) -> Int {
@@ -189,29 +222,31 @@ spec fn weighed_in(row: Row) -> Int {
 }
 
 pub fn write(rows: [Row], terms: Terms) -> Ticket {
-  spec refused = rows.filter(row => owed(row, terms) is none)
-
-  claim are_totals_of(result.totals, rows, terms)
+  claim are_totals_of(result.totals, paid_rows(rows, terms), terms)
 
   // Between the terms and the totals, each row has one section, in order, and nothing else does.
   claim result.text.bytes
     == terms_section(terms).bytes
-      + rows.flat_map(row => section_of(row, terms))
+      + sections(rows, terms)
       + totals_section(result.totals, result.refusals.size, terms).bytes
 
   // Each refused row is announced once, and every other row is paid.
-  claim result.refusals.map(message => message.bytes)
-    == refused.map(row => announcement_of(row, terms))
+  claim result.refusals.map(message => message.bytes) == announcements(rows, terms)
   claim result.totals.loads + result.refusals.size == rows.size
 
   // The buyer never pays for more grain than the possible loads left on the scale.
   claim 0 <= result.totals.payable <= rows.sum(row => weighed_in(row))
 
-  var ticket = Ticket { text: terms_section(terms), refusals: [], totals: Totals {} }
+  var ticket = Ticket {
+    text: terms_section(terms),
+    refusals: [],
+    totals: Totals {},
+    paid_lines: Map(),
+  }
+
   for at, row in rows {
-    invariant are_totals_of(ticket.totals, rows[..at], terms)
-    invariant ticket.text.bytes
-      == terms_section(terms).bytes + rows[..at].flat_map(done => section_of(done, terms))
+    invariant are_totals_of(ticket.totals, paid_rows(rows[..at], terms), terms)
+    invariant ticket.text.bytes == terms_section(terms).bytes + sections(rows[..at], terms)
 
     ticket.add(row, terms)
   }
