@@ -121,6 +121,26 @@ fn Ticket.refuse(edit self, row: Row, refusal: Refusal) {
 }
 
 fn Ticket.add(edit self, row: Row, terms: Terms) {
+  spec refusal = refusal_of(row, (old @paid_lines).get(row.cells), terms)
+
+  claim @text.bytes == (old @text).bytes + section_of(row, refusal, terms)
+  claim @refusals.map(message => message.bytes)
+    == (old @refusals).map(message => message.bytes) + announcement_of(row, refusal)
+  claim if refusal is none {
+    owed(row, terms) is some(paid) and is_sum(@totals, old @totals, paid)
+  } else {
+    @totals == old @totals
+  }
+
+  claim every cells: List<Text> {
+    @paid_lines.get(cells)
+      == if refusal is none and cells == row.cells {
+        row.line
+      } else {
+        (old @paid_lines).get(cells)
+      }
+  }
+
   @text += "\n{row_title(row)}\n"
   load = match row.readings {
     :possible(load) => load
@@ -159,26 +179,36 @@ spec fn line_with(cells: [Text], paid: [Row]) -> Size? {
   paid.first_where(row => row.cells == cells)?.line
 }
 
-// Why a row has to be refused, if it does, when `paid` has the rows above it that were paid. A
-// fault in its readings comes first.
-spec fn refusal_of(row: Row, paid: [Row], terms: Terms) -> Refusal? {
+// Why a row has to be refused, if it does. `original` is the paid line above it that has the same
+// cells. A fault in its readings comes first.
+spec fn refusal_of(row: Row, original: Size?, terms: Terms) -> Refusal? {
   match row.readings {
     :impossible(reason) => :impossible(reason)
     :possible(load) if grain.settle(load, terms) fails => :too_wet(load.moisture)
     :possible(_) if is_named_as_totals(row) => :row_of_totals
-    :possible(_) => if line_with(row.cells, paid) is some(line) { :repeats(line) } else { none }
+    :possible(_) => if original is some(line) { :repeats(line) } else { none }
   }
 }
 
 spec fn paid_rows(rows: [Row], terms: Terms) -> [Row] {
   last = rows.last() else return []
   above = paid_rows(rows[..rows.size - 1], terms)
-  if refusal_of(last, above, terms) is none { above + [last] } else { above }
+  if refusal_of(last, line_with(last.cells, above), terms) is none { above + [last] } else { above }
 }
 
 // The sum of one figure over the rows. A row that's owed nothing adds nothing.
 spec fn sum_of(rows: [Row], terms: Terms, figure: fn(Settlement) -> Int) -> Int {
   rows.sum(row => if owed(row, terms) is some(settlement) { figure(settlement) } else { 0 })
+}
+
+spec fn is_sum(after: Totals, before: Totals, paid: Settlement) -> Bool {
+  after.loads == before.loads + 1
+    and after.delivered == before.delivered + paid.delivered
+    and after.deducted[0] == before.deducted[0] + paid.steps[0].pounds
+    and after.deducted[1] == before.deducted[1] + paid.steps[1].pounds
+    and after.deducted[2] == before.deducted[2] + paid.steps[2].pounds
+    and after.payable == before.payable + paid.payable
+    and after.bushels.units == before.bushels.units + paid.bushels.units
 }
 
 spec fn are_totals_of(totals: Totals, rows: [Row], terms: Terms) -> Bool {
@@ -192,9 +222,9 @@ spec fn are_totals_of(totals: Totals, rows: [Row], terms: Terms) -> Bool {
 }
 
 // A row's place on the ticket: its title, and then either its figures or a refusal.
-spec fn section_of(row: Row, paid: [Row], terms: Terms) -> [u8] {
-  body = if refusal_of(row, paid, terms) is some(refusal) {
-    "  REFUSED: {reason_shown(refusal)}\n".bytes
+spec fn section_of(row: Row, refusal: Refusal?, terms: Terms) -> [u8] {
+  body = if refusal is some(why) {
+    "  REFUSED: {reason_shown(why)}\n".bytes
   } else if row.readings is :possible(load) and owed(row, terms) is some(settlement) {
     settled_lines(load, settlement, terms).bytes
   } else {
@@ -204,17 +234,24 @@ spec fn section_of(row: Row, paid: [Row], terms: Terms) -> [u8] {
   "\n{row_title(row)}\n".bytes + body
 }
 
+spec fn announcement_of(row: Row, refusal: Refusal?) -> [[u8]] {
+  if refusal is some(why) { ["{row_title(row)}: {reason_shown(why)}".bytes] } else { [] }
+}
+
+spec fn refusal_below(above: [Row], row: Row, terms: Terms) -> Refusal? {
+  refusal_of(row, line_with(row.cells, paid_rows(above, terms)), terms)
+}
+
 spec fn sections(rows: [Row], terms: Terms) -> [u8] {
   last = rows.last() else return []
   above = rows[..rows.size - 1]
-  sections(above, terms) + section_of(last, paid_rows(above, terms), terms)
+  sections(above, terms) + section_of(last, refusal_below(above, last, terms), terms)
 }
 
 spec fn announcements(rows: [Row], terms: Terms) -> [[u8]] {
   last = rows.last() else return []
   above = rows[..rows.size - 1]
-  refusal = refusal_of(last, paid_rows(above, terms), terms) else return announcements(above, terms)
-  announcements(above, terms) + ["{row_title(last)}: {reason_shown(refusal)}".bytes]
+  announcements(above, terms) + announcement_of(last, refusal_below(above, last, terms))
 }
 
 spec fn weighed_in(row: Row) -> Int {
@@ -247,6 +284,12 @@ pub fn write(rows: [Row], terms: Terms) -> Ticket {
   for at, row in rows {
     invariant are_totals_of(ticket.totals, paid_rows(rows[..at], terms), terms)
     invariant ticket.text.bytes == terms_section(terms).bytes + sections(rows[..at], terms)
+    invariant ticket.refusals.map(message => message.bytes) == announcements(rows[..at], terms)
+    invariant ticket.totals.loads + ticket.refusals.size == at
+    invariant 0 <= ticket.totals.payable <= rows[..at].sum(done => weighed_in(done))
+    invariant every cells: List<Text> {
+      ticket.paid_lines.get(cells) == line_with(cells, paid_rows(rows[..at], terms))
+    }
 
     ticket.add(row, terms)
   }
