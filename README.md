@@ -103,7 +103,10 @@ For every ticket (src/ticket.stet):
 - Each line that was read has one place between the terms and the totals, in the file's order. It's
   paid there by the arithmetic above, or else refused, and never both. It's refused exactly when it
   wasn't taken as a load, its shrink would be over 100%, it has one of the four names for totals, or
-  an earlier paid line has the same cells.
+  an earlier paid line has the same cells. The first of those that applies is the reason.
+- No two paid lines have the same cells, and none has one of those names or moisture outside 1 to
+  60. A load with no other fault is either paid, or has the same cells as one that is.
+- A repeat of an earlier line never changes which lines are paid.
 - The loads paid and the loads refused add up to the number of those lines.
 - Each total, including the bushels, is the sum of that figure over the paid loads.
 - The total deductions and total payable weight add up to the total delivered, and the total payable
@@ -125,6 +128,7 @@ million loads.
 ## What's only tested
 
 - Splitting a line into cells, with its quotes and spaces, and finding a later heading.
+- That a copy of a line that's put above it leaves the totals as they were.
 - The layout: the terms, each load's figures and working, the totals, and the wording of refusals.
 - Parsing the options, opening the right file, and giving a ticket whenever both are good.
 - Repeating refusals on standard error, exit codes 2 and 3, and noticing that output was lost.

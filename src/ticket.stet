@@ -297,3 +297,46 @@ pub fn write(rows: [Row], terms: Terms) -> Ticket {
   ticket.text += totals_section(ticket.totals, ticket.refusals.size, terms)
   ticket
 }
+
+// The buyer never pays for one line twice, for a row of totals, or on moisture that no grain has.
+pub proof fn nothing_is_overpaid(rows: [Row], terms: Terms) {
+  spec paid = paid_rows(rows, terms)
+
+  claim every at in 0..paid.size {
+    every above in 0..at { paid[above].cells != paid[at].cells }
+  }
+
+  claim every row in paid {
+    not is_named_as_totals(row) and row.readings is :possible(load) and 1 <= load.moisture <= 60
+  }
+
+  if rows.size > 0 { nothing_is_overpaid(rows[..rows.size - 1], terms) }
+}
+
+// The farmer loses no load to the rule on repeats: a line with its cells is always paid.
+pub proof fn every_load_is_paid(rows: [Row], terms: Terms) {
+  claim every row in rows {
+    owed(row, terms) is none or any paid in paid_rows(rows, terms) { paid.cells == row.cells }
+  }
+
+  if rows.size > 0 { every_load_is_paid(rows[..rows.size - 1], terms) }
+}
+
+// The same rows are paid with a repeat as without it, whether or not its original was paid.
+pub proof fn a_repeat_changes_nothing(
+  above: [Row],
+  original: Row,
+  repeat: Row,
+  below: [Row],
+  terms: Terms,
+) {
+  require above.has(original), repeat == Row { ..original, line: repeat.line }
+
+  claim paid_rows(above + [repeat] + below, terms) == paid_rows(above + below, terms)
+
+  if below.size > 0 {
+    a_repeat_changes_nothing(above, original, repeat, below[..below.size - 1], terms)
+  } else {
+    every_load_is_paid(above, terms)
+  }
+}
