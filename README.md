@@ -133,8 +133,9 @@ million loads.
 - Parsing the options, opening the right file, and giving a ticket whenever both are good.
 - Repeating refusals on standard error, exit codes 2 and 3, and noticing that output was lost.
 
-One test generates terms and files, with percentages of 4 decimals, and with impossible, malformed
-and blank lines among the loads. It runs each in all six orders, and compares every word of the
-ticket and of standard error with separately written arithmetic (src/main.tests). Others generate
-files with their columns in any order, quoted or not, and join them (src/loads.tests). The scripts
-in test/ run the built program on 200,000 loads, and on a full disk.
+One test generates terms and files, with percentages of 4 decimals, and with impossible, malformed,
+repeated and blank lines and rows of totals among the loads. It runs each in all six orders, and
+compares every word of the ticket and of standard error with separately written arithmetic
+(src/main.tests). Others generate files with their columns in any order, quoted or not, and join
+them (src/loads.tests), or repeat lines with other quotes and spaces (src/ticket.tests). The scripts
+in test/ run the built program on 200,000 loads, on those entered twice, and on a full disk.
