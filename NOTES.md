@@ -13,7 +13,8 @@
 7. A row with moisture outside 1 to 60 is never paid, and nor is one named total, totals, subtotal
    or grand total, in any case.
 8. A line is paid once at most, however often it's repeated, and repeating it never changes what's
-   paid. Every other possible load is paid, unless its shrink would be over 100%.
+   paid.
+9. Every possible load that rules 7 and 8 allow is paid, unless its shrink would be over 100%.
 
 ## Other rules that a user would notice
 - Part of a point of moisture is charged in proportion: 0.5 points over at 1.4% a point is 0.7%.
@@ -22,7 +23,7 @@
 - Bushels round to the nearest hundredth, so the limit in rule 5 is in pounds: 1 lb at 56 lb a
   bushel is paid 0.02 bushels.
 - The file is UTF-8, with commas between cells. Its headings may be in any order and any case.
-  Other columns are ignored, so the terms can't vary from load to load.
+  Other columns only serve to tell a repeat from a new load, so the terms can't vary by load.
 - Joined files with different columns give no ticket. A later line counts as a heading if it isn't
   a load, and has at least three of the five headings between its commas. A load whose only fault is
   moisture from 0 to 100 that no grain has doesn't count as one, and is just refused.
