@@ -1,4 +1,5 @@
-// The arithmetic of one truckload: from its readings and the buyer's terms to payable bushels.
+// The arithmetic of one truckload: from its readings and the buyer's terms to payable bushels,
+// and what they're worth.
 must only panic explicitly
 
 // No truck weighs this much, so a higher reading is a slip of the finger.
@@ -25,12 +26,21 @@ pub type Deduction = dockage | moisture | handling
 // There are three deductions, so three different ones are each of them once.
 pub type Order = [Deduction; 3] where it[0] != it[1] and it[0] != it[2] and it[1] != it[2]
 
+pub type Dollars = Decimal(2)
+pub type Price = FourPlaces where 0 <= it <= 100  // dollars a bushel
+
+// A price less drying. It has enough places that it's never rounded.
+pub type LoadPrice = Decimal(8) where 0 <= it <= 100
+
+pub data Pricing { price: Price, drying_per_point: Price }
+
 pub data Terms {
   standard: Percent,
   shrink_per_point: Percent,
   handling: Percent,
   pounds_per_bushel: PoundsPerBushel,
   order: Order,
+  pricing: Pricing? = none,  // Without it, a load is settled only in bushels.
 }
 
 pub data Load { loaded: ScaleWeight, empty: ScaleWeight, moisture: Moisture, dockage: Percent }
@@ -39,11 +49,14 @@ pub data Load { loaded: ScaleWeight, empty: ScaleWeight, moisture: Moisture, doc
 // One deduction: `rate` percent of `base`, which comes to `pounds`.
 pub data Step { deduction: Deduction, base: Pounds, rate: Rate, pounds: Pounds }
 
+pub data Payment { price: LoadPrice, drying_exceeds_price: Bool, amount: Dollars }
+
 pub type Settlement {
   pub readonly delivered: Pounds,
   pub readonly steps: [Step; 3],
   pub readonly payable: Pounds,
   pub readonly bushels: Bushels,
+  pub readonly payment: Payment?,
 }
   claim @steps[0].pounds + @steps[1].pounds + @steps[2].pounds + @payable == @delivered
 
@@ -74,6 +87,14 @@ fn to_bushels(pounds: Pounds, per_bushel: PoundsPerBushel) -> Bushels {
   hundredths = pounds.mul_div(10_000, per_bushel.units, :half_up)
     else panic("a truckload's bushels fit in an Int")
   Bushels.units(hundredths)
+}
+
+fn pay_for(bushels: Bushels, points_over: Percent, pricing: Pricing) -> Payment {
+  less_drying = pricing.price.units * 10_000 - points_over.units * pricing.drying_per_point.units
+  price = LoadPrice.units(max(less_drying, 0))
+  cents = bushels.units.mul_div(price.units, 100_000_000, :half_up)
+    else panic("a truckload's cents fit in an Int")
+  Payment { price, drying_exceeds_price: less_drying < 0, amount: Dollars.units(cents) }
 }
 
 // The rate that SPEC.md gives each deduction, in hundred-millionths of a percent.
@@ -134,7 +155,9 @@ pub fn settle(load: Load, terms: Terms) -> Settlement {
   third = deduct(terms.order[2], second.base - second.pounds, load, terms)
   payable = third.base - third.pounds
   bushels = to_bushels(payable, terms.pounds_per_bushel)
-  Settlement { delivered, steps: [first, second, third], payable, bushels }
+  payment =
+    terms.pricing.map(pricing => pay_for(bushels, points_over_standard(load, terms), pricing))
+  Settlement { delivered, steps: [first, second, third], payable, bushels, payment }
 }
 
 // Drier grain earns nothing extra. `other` may be the standard itself.

@@ -59,3 +59,39 @@ test "the heaviest load and the lightest bushel don't overflow" {
     == 99_999_900
   expect settle(Load { ..heaviest, dockage: 100 }, corn).payable == 0
 }
+
+fn priced(price: Price, drying_per_point: Price) -> Terms {
+  Terms { ..corn, pricing: Pricing { price, drying_per_point } }
+}
+
+test "drying comes off the price in proportion, and only above the standard" {
+  terms = priced(4.25, 0.04)
+  expect settle(wet_load, terms).payment
+    == Payment { price: 4.11, drying_exceeds_price: false, amount: 3675.16 }
+  expect settle(Load { ..wet_load, moisture: 15.25 }, terms).payment?.price == 4.24
+  expect settle(Load { ..wet_load, moisture: 9 }, terms).payment?.price == 4.25
+  expect settle(wet_load, corn).payment is none
+}
+
+test "a load's price isn't rounded" {
+  barely_wet = Load { ..wet_load, moisture: 15.0001 }
+  expect settle(barely_wet, priced(4.25, 0.0001)).payment?.price == 4.24999999
+}
+
+test "half a cent rounds up" {
+  expect pay_for(2, 0, Pricing { price: 2.0025, drying_per_point: 0 }).amount == 4.01
+  expect pay_for(2, 0.0001, Pricing { price: 2.0025, drying_per_point: 0.0001 }).amount == 4
+}
+
+test "drying may take the whole price, but no more" {
+  expect settle(wet_load, priced(3.5, 1)).payment
+    == Payment { price: 0, drying_exceeds_price: false, amount: 0 }
+  expect settle(wet_load, priced(3.4999, 1)).payment
+    == Payment { price: 0, drying_exceeds_price: true, amount: 0 }
+}
+
+test "the most bushels at the highest price don't overflow" {
+  heaviest = Load { loaded: max_pounds, empty: 1, moisture: 1, dockage: 0 }
+  terms = Terms { ..priced(100, 100), handling: 0, pounds_per_bushel: 0.01 }
+  expect settle(heaviest, terms).payment?.amount == 9_999_990_000
+}
