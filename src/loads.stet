@@ -5,9 +5,22 @@ import ./grain { FourPlaces, Load, Moisture, Percent, ScaleWeight, max_pounds }
 
 pub type Readings = possible(Load) | impossible(reason: Text)
 
+// A day's file mixes farmers and crops, so it needs a column for each.
+pub type Scope = one_ticket | whole_day
+
+// Whose grain a line is, and of what crop. Each account gets a ticket of its own.
+pub data Account { farmer: Text, crop: Text }
+
 // `cells` has every column, without the quotes and spaces around each cell. It's empty if the line
-// can't be split, and `name` is empty then or if the line has none.
-pub data Row { line: Size, name: Text, cells: List<Text>, readings: Readings }
+// can't be split, and `name` is empty then or if the line has none. A row has an `account` if it's
+// from a day's file, and has a cell for each heading.
+pub data Row {
+  line: Size,
+  name: Text,
+  cells: List<Text>,
+  readings: Readings,
+  account: Account? = none,
+}
 
 // No load can be read from the file.
 pub data BadFile { reason: Text }
@@ -15,8 +28,23 @@ pub data BadFile { reason: Text }
 type BadLine { reason: Text }
 
 // Where each column is, and how many there are.
-type Columns { count: Size, name: Size, loaded: Size, empty: Size, moisture: Size, dockage: Size }
+type Columns {
+  count: Size,
+  name: Size,
+  loaded: Size,
+  empty: Size,
+  moisture: Size,
+  dockage: Size,
+  account: AccountColumns?,
+}
   claim every at in [@name, @loaded, @empty, @moisture, @dockage] { at < @count }
+  claim if @account is some(at) { at.farmer < @count and at.crop < @count }
+
+type AccountColumns { farmer: Size, crop: Size }
+
+fn Columns.scope(self) -> Scope {
+  if @account is none { :one_ticket } else { :whole_day }
+}
 
 // Each line is split by itself. If a quoted cell could span lines, two stray quotes, such as ditto
 // marks, would swallow the loads between them.
@@ -44,7 +72,7 @@ spec fn is_headed(headings: [Text], at: Int, wanted: Str) -> Bool {
     and headings.count(heading => heading.equals_no_case_ascii(wanted)) == 1
 }
 
-fn read_columns(line: Str) -> Columns {
+fn read_columns(line: Str, scope: Scope) -> Columns {
   claim succeeds
     == (split_cells(line) returns cells
       and every wanted in ["load", "loaded", "empty", "moisture", "dockage"] {
@@ -70,6 +98,13 @@ fn read_columns(line: Str) -> Columns {
     empty: find_column(headings, "empty"),
     moisture: find_column(headings, "moisture"),
     dockage: find_column(headings, "dockage"),
+    account: match scope {
+      :one_ticket => none
+      :whole_day => AccountColumns {
+        farmer: find_column(headings, "farmer"),
+        crop: find_column(headings, "crop"),
+      }
+    },
   }
 }
 
@@ -168,6 +203,12 @@ fn read_load(cells: [Text], columns: Columns) -> Load {
   Load { loaded, empty, moisture, dockage }
 }
 
+fn read_account(cells: [Text], columns: Columns) -> Account? {
+  at = try columns.account
+  if cells.size != columns.count { return none }
+  Account { farmer: cells[at.farmer], crop: cells[at.crop] }
+}
+
 fn read_row(line: Size, text: Str, columns: Columns) -> Row {
   // An impossible reading never becomes a load, and a possible one is never turned away.
   claim (result.readings is :possible(_))
@@ -184,20 +225,22 @@ fn read_row(line: Size, text: Str, columns: Columns) -> Row {
   }
 
   name: Text = cells.get(columns.name) else ""
+  account = read_account(cells, columns)
   load = read_load(cells, columns) catch e {
-    return Row { line, name, cells, readings: :impossible(e.reason) }
+    return Row { line, name, cells, readings: :impossible(e.reason), account }
   }
 
-  Row { line, name, cells, readings: :possible(load) }
+  Row { line, name, cells, readings: :possible(load), account }
 }
 
-// Whether a line names most of the five columns. It isn't split as CSV, since a heading may be
+// Whether a line names three of the columns. It isn't split as CSV, since a heading may be
 // stuck to the last line of a file that had no line ending.
-fn is_like_a_heading(line: Str) -> Bool {
+fn is_like_a_heading(line: Str, scope: Scope) -> Bool {
   pieces = line.split(',').map(piece => unicode.trim(piece.trim_chars("\"")))
-  ["load", "loaded", "empty", "moisture", "dockage"].count(
-    wanted => pieces.any(piece => piece.equals_no_case_ascii(wanted))
-  ) >= 3
+  headings = ["load", "loaded", "empty", "moisture", "dockage", "farmer", "crop"]
+  headings.first_items(if scope is :whole_day { 7 } else { 5 })
+      .count(wanted => pieces.any(piece => piece.equals_no_case_ascii(wanted)))
+    >= 3
 }
 
 // Whether a line has a name, weights and percentages, even if no grain has that moisture. Such a
@@ -218,12 +261,13 @@ fn is_like_a_load(line: Str, columns: Columns) -> Bool {
 fn changes_columns(row: Row, line: Str, columns: Columns) -> Bool {
   // A load never stops the ticket, and nor does a heading with the same columns.
   claim if result {
-    row.readings is :impossible(_) and not (read_columns(line) returns same and same == columns)
+    row.readings is :impossible(_)
+      and not (read_columns(line, columns.scope()) returns same and same == columns)
   }
 
-  if row.readings is :possible(_) or not is_like_a_heading(line) { return false }
+  if row.readings is :possible(_) or not is_like_a_heading(line, columns.scope()) { return false }
   if is_like_a_load(line, columns) { return false }
-  named = read_columns(line) catch BadLine { .. } { return true }
+  named = read_columns(line, columns.scope()) catch BadLine { .. } { return true }
   named != columns
 }
 
@@ -250,13 +294,13 @@ spec fn keeps_columns(lines: [Str], at: Int, columns: Columns) -> Bool {
     or not changes_columns(read_row(at + 1, lines[at], columns), lines[at], columns)
 }
 
-fn read_rows(lines: [Str]) -> List<Row> {
+fn read_rows(lines: [Str], scope: Scope) -> List<Row> {
   spec heading = lines.find_where(line => is_filled(line))
 
   // After the heading, only another heading with other columns can stop the file from being read.
   claim succeeds
     == (heading is some(top)
-      and read_columns(lines[top]) returns first
+      and read_columns(lines[top], scope) returns first
       and every at in top + 1..lines.size { keeps_columns(lines, at, first) })
 
   // Each filled line after the heading gives one row, in order, and no other line gives any.
@@ -268,14 +312,14 @@ fn read_rows(lines: [Str]) -> List<Row> {
   // A row is read from its own line, under that heading.
   claim if succeeds {
     heading is some(top) and every row in result {
-      row == read_row(row.line, lines[row.line - 1], read_columns(lines[top]))
+      row == read_row(row.line, lines[row.line - 1], read_columns(lines[top], scope))
     }
   }
 
   heading_at = lines.find_where(line => not is_empty_row(line))
     else fail BadFile { reason: "the file is empty" }
 
-  columns = read_columns(lines[heading_at]) catch e {
+  columns = read_columns(lines[heading_at], scope) catch e {
     fail BadFile { reason: "line {heading_at + 1}: {e.reason}" }
   }
 
@@ -303,13 +347,13 @@ fn read_rows(lines: [Str]) -> List<Row> {
 }
 
 // Returns a row for every line after the heading, apart from the empty ones.
-pub fn read(file: [u8]) -> List<Row> {
+pub fn read(file: [u8], scope: Scope = :one_ticket) -> List<Row> {
   claim never panics
-  claim succeeds == (file.utf8() is some(text) and read_rows(text.lines()) succeeds)
+  claim succeeds == (file.utf8() is some(text) and read_rows(text.lines(), scope) succeeds)
   claim if succeeds {
-    file.utf8() is some(text) and result == read_rows(text.lines())
+    file.utf8() is some(text) and result == read_rows(text.lines(), scope)
   }
 
   text = file.utf8() else fail BadFile { reason: "the file isn't UTF-8 text" }
-  read_rows(text.lines())  // This drops a byte-order mark.
+  read_rows(text.lines(), scope)  // This drops a byte-order mark.
 }

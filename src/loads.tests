@@ -139,6 +139,46 @@ test "a load with unreal moisture is only refused, even if its note is like a he
   expect rows.map(row => row.readings) == [:impossible(reason)]
 }
 
+const day_heading = "Crop,FARMER,{heading}"
+
+test "a day's row has its farmer and crop, if it has a cell for each heading" {
+  lines = """
+    Corn," Ridge, Inc ",A,80000,26000,18.5,2
+    ,,B,80000,26000,wet,2
+    corn,Hill,C,80000,26000,18.5
+    corn,Hill,D,80000,26000,18.5,2,
+    corn,Hill,"E,80000,26000,18.5,2
+    """
+  expect read(day_heading + lines, :whole_day).map(row => row.account) == [
+    Account { farmer: "Ridge, Inc", crop: "Corn" },
+    Account { farmer: "", crop: "" },
+    none,
+    none,
+    none,
+  ]
+}
+
+test "only a day's file needs one column each for the farmer and the crop" {
+  (columns, reason) = each(
+    ("crop", "there's no column headed farmer"),
+    ("farmer", "there's no column headed crop"),
+    ("farmer,crop,Farmer", "more than one column is headed farmer"),
+    ("farmer,crop,Crop", "more than one column is headed crop"),
+  )
+  expect read("{columns},{heading}", :whole_day) fails BadFile { reason: "line 1: {reason}" }
+  expect read("{columns},{heading}").is_empty()
+}
+
+test "a later heading that moves the farmer or the crop stops only a day's file" {
+  later = each("farmer,crop,{heading}", "farmer,crop,truck,gross,tare,moisture,chaff\n")
+  expect read("{day_heading}{later}", :whole_day) fails BadFile {
+    reason: "line 2: this heading's columns aren't the same as the first heading's",
+  }
+
+  expect read("{day_heading}{later}").size == 1
+  expect read(day_heading.repeat(2), :whole_day).size == 1
+}
+
 // The rest writes files as different programs would, and joins them end to end.
 type Column = load | loaded | empty | moisture | dockage | note
 
