@@ -26,6 +26,12 @@ pub type Deduction = dockage | moisture | handling
 // There are three deductions, so three different ones are each of them once.
 pub type Order = [Deduction; 3] where it[0] != it[1] and it[0] != it[2] and it[1] != it[2]
 
+// Reads an order such as "dockage,moisture,handling".
+pub fn parse_order(text: Str) -> Order? {
+  [a, b, c] = text.split(',').map(word => Deduction.from_name(word.trim())) else return none
+  Order.of([try a, try b, try c])
+}
+
 pub type Dollars = Decimal(2)
 pub type Price = FourPlaces where 0 <= it <= 100  // dollars a bushel
 

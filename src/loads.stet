@@ -1,7 +1,10 @@
 // Reads the file of truckloads: a CSV file with a heading line, and then a load on each line.
-import csv
 import unicode
 import ./grain { FourPlaces, Load, Moisture, Percent, ScaleWeight, max_pounds }
+import ./sheet {
+  BadFile, BadLine, find_column, is_empty_row, is_filled, is_headed, not_a_percentage,
+  parse_percent, percent_in, split_cells,
+}
 
 pub type Readings = possible(Load) | impossible(reason: Text)
 
@@ -22,11 +25,6 @@ pub data Row {
   account: Account? = none,
 }
 
-// No load can be read from the file.
-pub data BadFile { reason: Text }
-
-type BadLine { reason: Text }
-
 // Where each column is, and how many there are.
 type Columns {
   count: Size,
@@ -44,32 +42,6 @@ type AccountColumns { farmer: Size, crop: Size }
 
 fn Columns.scope(self) -> Scope {
   if @account is none { :one_ticket } else { :whole_day }
-}
-
-// Each line is split by itself. If a quoted cell could span lines, two stray quotes, such as ditto
-// marks, would swallow the loads between them.
-fn split_cells(line: Str) -> List<Text> {
-  var reader = csv.reader(line, ',')
-  _ = reader.next() catch e { fail BadLine { reason: "{e.kind.message()}" } }
-  reader.row.map(cell => Text(unicode.trim(cell)))
-}
-
-fn find_column(headings: [Text], wanted: Str) -> Size {
-  at = headings.find_where(heading => heading.equals_no_case_ascii(wanted))
-    else fail BadLine { reason: "there's no column headed {wanted}" }
-
-  if headings.count(heading => heading.equals_no_case_ascii(wanted)) > 1 {
-    fail BadLine { reason: "more than one column is headed {wanted}" }
-  }
-
-  at
-}
-
-// Whether the column at `at` has this heading, and no other column does.
-spec fn is_headed(headings: [Text], at: Int, wanted: Str) -> Bool {
-  0 <= at < headings.size
-    and headings[at].equals_no_case_ascii(wanted)
-    and headings.count(heading => heading.equals_no_case_ascii(wanted)) == 1
 }
 
 fn read_columns(line: Str, scope: Scope) -> Columns {
@@ -128,13 +100,7 @@ fn read_weight(cell: Str, what: Str) -> ScaleWeight {
   }
 }
 
-fn parse_percent(cell: Str) -> Percent? { Percent.of(try FourPlaces.read(cell.trim_suffix("%"))) }
-
 fn parse_moisture(cell: Str) -> Moisture? { Moisture.of(try parse_percent(cell)) }
-
-fn not_a_percentage(cell: Str, what: Str, range: Str) -> BadLine {
-  BadLine { reason: "{what} \"{cell}\" isn't a percentage from {range}, with up to 4 decimals" }
-}
 
 fn read_moisture(cell: Str) -> Moisture {
   parse_moisture(cell) else fail not_a_percentage(cell, "moisture", "1 to 60")
@@ -159,8 +125,6 @@ spec fn pounds_in(cell: Text) -> Int? {
   if is_grouped and is_whole { pounds } else { none }
 }
 
-spec fn percent_in(cell: Text) -> FourPlaces? { FourPlaces.read(cell.trim_suffix("%")) }
-
 // Whether a line's cells hold a load that could be real. The limits are README.md's, and are
 // written out so that they don't move with the types'.
 spec fn is_possible(cells: [Text], columns: Columns) -> Bool {
@@ -183,12 +147,7 @@ spec fn is_as_written(load: Load, cells: [Text], columns: Columns) -> Bool {
 }
 
 fn read_load(cells: [Text], columns: Columns) -> Load {
-  if cells.size != columns.count {
-    fail BadLine {
-      reason: "the line has {cells.size.with_noun("cell")}, and the heading has {columns.count}",
-    }
-  }
-
+  sheet.check_cell_count(cells, columns.count)
   if cells[columns.name].is_empty() { fail BadLine { reason: "the load has no name" } }
   loaded = read_weight(cells[columns.loaded], "loaded weight")
   empty = read_weight(cells[columns.empty], "empty weight")
@@ -271,18 +230,6 @@ fn changes_columns(row: Row, line: Str, columns: Columns) -> Bool {
   named != columns
 }
 
-// A spreadsheet saves an empty row as a line of commas.
-fn is_empty_row(line: Str) -> Bool {
-  claim result == not is_filled(line)
-
-  line.bytes.all(byte => byte is ',' | ' ' | '\t')
-}
-
-// Whether a line has anything on it but commas, spaces and tabs.
-spec fn is_filled(line: [u8]) -> Bool {
-  any byte in line { byte != ',' and byte != ' ' and byte != '\t' }
-}
-
 // The numbers of the filled lines from `first` to `last`. Lines are numbered from 1.
 spec fn filled_lines(lines: [Str], first: Int, last: Int) -> [Int] {
   range_list(first, last + 1)
@@ -316,9 +263,7 @@ fn read_rows(lines: [Str], scope: Scope) -> List<Row> {
     }
   }
 
-  heading_at = lines.find_where(line => not is_empty_row(line))
-    else fail BadFile { reason: "the file is empty" }
-
+  heading_at = sheet.find_heading(lines)
   columns = read_columns(lines[heading_at], scope) catch e {
     fail BadFile { reason: "line {heading_at + 1}: {e.reason}" }
   }
@@ -354,6 +299,5 @@ pub fn read(file: [u8], scope: Scope = :one_ticket) -> List<Row> {
     file.utf8() is some(text) and result == read_rows(text.lines(), scope)
   }
 
-  text = file.utf8() else fail BadFile { reason: "the file isn't UTF-8 text" }
-  read_rows(text.lines(), scope)  // This drops a byte-order mark.
+  read_rows(sheet.lines_of(file), scope)
 }

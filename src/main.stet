@@ -2,7 +2,7 @@
 import cli
 import io
 import system
-import ./grain { Deduction, Order, Percent, PoundsPerBushel, Terms }
+import ./grain { Order, Percent, PoundsPerBushel, Terms }
 import ./loads
 import ./ticket
 
@@ -33,10 +33,7 @@ StatedOrder is Shown, FromText {
 
   fn text(self) -> Text { @deductions.map(deduction => deduction.name).join(",") }
 
-  fn read(text: Str) -> StatedOrder? {
-    [a, b, c] = text.split(',').map(word => Deduction.from_name(word.trim())) else return none
-    StatedOrder { deductions: try Order.of([try a, try b, try c]) }
-  }
+  fn read(text: Str) -> StatedOrder? { StatedOrder { deductions: try grain.parse_order(text) } }
 }
 
 const exit_loads_refused = 1
