@@ -7,9 +7,10 @@ pub const max_pounds = 1_000_000
 
 pub type Pounds = Int where 0 <= it <= max_pounds
 pub type ScaleWeight = Int where 1 <= it <= max_pounds
+pub type TwoPlaces = Decimal(2)
 pub type FourPlaces = Decimal(4)
 pub type Percent = FourPlaces where 0 <= it <= 100
-pub type PoundsPerBushel = Decimal(2) where it > 0
+pub type PoundsPerBushel = TwoPlaces where it > 0
 pub type Bushels = Decimal(2)
 
 // No grain is drier or wetter than this. A spreadsheet may save 18.5% as 0.185.

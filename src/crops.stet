@@ -1,0 +1,111 @@
+// Reads the file of terms: a CSV file with a heading line, and then a crop on each line.
+import printf
+import ./grain { FourPlaces, Order, Percent, PoundsPerBushel, Price, Pricing, Terms, TwoPlaces }
+import ./sheet { BadFile, BadLine, find_column, split_cells }
+
+pub data Crop { line: Size, name: Text, terms: Terms }
+
+// Each crop by its name in lower case, in the file's order.
+pub type Crops = Map<Text, Crop>
+
+// Where each column is, and how many there are.
+type Columns {
+  count: Size,
+  crop: Size,
+  standard: Size,
+  shrink: Size,
+  handling: Size,
+  pounds_per_bushel: Size,
+  order: Size,
+  price: Size,
+  drying: Size,
+}
+
+fn read_columns(line: Str) -> Columns {
+  headings = split_cells(line)
+  Columns {
+    count: headings.size,
+    crop: find_column(headings, "crop"),
+    standard: find_column(headings, "standard"),
+    shrink: find_column(headings, "shrink"),
+    handling: find_column(headings, "handling"),
+    pounds_per_bushel: find_column(headings, "pounds-per-bushel"),
+    order: find_column(headings, "order"),
+    price: find_column(headings, "price"),
+    drying: find_column(headings, "drying"),
+  }
+}
+
+fn read_percent(cell: Str, what: Str) -> Percent {
+  sheet.parse_percent(cell) else fail sheet.not_a_percentage(cell, what, "0 to 100")
+}
+
+fn read_pounds_per_bushel(cell: Str) -> PoundsPerBushel {
+  if TwoPlaces.read(cell) is some(number) and PoundsPerBushel.of(number) is some(pounds) {
+    return pounds
+  }
+
+  fail BadLine {
+    reason: "pounds-per-bushel \"{cell}\" isn't a number above 0, with up to 2 decimals",
+  }
+}
+
+fn read_order(cell: Str) -> Order {
+  grain.parse_order(cell) else fail BadLine {
+    reason: "order \"{cell}\" doesn't name dockage, moisture and handling once each",
+  }
+}
+
+fn read_price(cell: Str, what: Str) -> Price {
+  if FourPlaces.read(cell.trim_prefix("$")) is some(number) and Price.of(number) is some(price) {
+    return price
+  }
+
+  fail BadLine { reason: "{what} \"{cell}\" isn't dollars from 0 to 100, with up to 4 decimals" }
+}
+
+fn read_crop(line: Size, text: Str, columns: Columns) -> Crop {
+  cells = split_cells(text)
+  sheet.check_cell_count(cells, columns.count)
+  name = cells[columns.crop]
+  if name.is_empty() { fail BadLine { reason: "the crop has no name" } }
+
+  terms = Terms {
+    standard: read_percent(cells[columns.standard], "standard"),
+    shrink_per_point: read_percent(cells[columns.shrink], "shrink"),
+    handling: read_percent(cells[columns.handling], "handling"),
+    pounds_per_bushel: read_pounds_per_bushel(cells[columns.pounds_per_bushel]),
+    order: read_order(cells[columns.order]),
+    pricing: Pricing {
+      price: read_price(cells[columns.price], "price"),
+      drying_per_point: read_price(cells[columns.drying], "drying"),
+    },
+  }
+
+  Crop { line, name, terms }
+}
+
+fn bad_line(line: Size, reason: Str) -> BadFile {
+  BadFile { reason: "line {line}: {printf.replace_control_chars(reason)}" }
+}
+
+// One bad line spoils the whole file, whether or not any load has its crop.
+pub fn read(file: [u8]) -> Crops {
+  lines = sheet.lines_of(file)
+  heading_at = sheet.find_heading(lines)
+  columns = read_columns(lines[heading_at]) catch e { fail bad_line(heading_at + 1, e.reason) }
+
+  var crops = Map<Text, Crop>()
+  for at in heading_at + 1..lines.size {
+    if sheet.is_empty_row(lines[at]) { continue }
+    crop = read_crop(at + 1, lines[at], columns) catch e { fail bad_line(at + 1, e.reason) }
+    key = crop.name.lower_ascii()
+    if crops.get(key) is some(first) {
+      fail bad_line(at + 1, "crop \"{crop.name}\" already has terms on line {first.line}")
+    }
+
+    crops[key] = crop
+  }
+
+  crops
+}
