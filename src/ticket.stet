@@ -1,7 +1,7 @@
 // Lays out the ticket, with the working beside each figure so that it can be checked by hand.
 import printf
-import ./grain { Bushels, Deduction, Load, Moisture, Settlement, Step, Terms }
-import ./loads { Row }
+import ./grain { Bushels, Deduction, Dollars, Load, Moisture, Payment, Settlement, Step, Terms }
+import ./loads { Account, Row }
 
 // `refusals` has a message for each load that the ticket shows as refused.
 pub type Ticket {
@@ -18,6 +18,7 @@ type Totals {
   deducted: [Int; 3] = [0, 0, 0],
   payable: Int = 0,
   bushels: Bushels = 0,
+  amount: Dollars = 0,
 }
   claim @deducted[0] + @deducted[1] + @deducted[2] + @payable == @delivered
 
@@ -27,6 +28,7 @@ fn Totals.add(edit self, settlement: Settlement) {
   for at, step in settlement.steps { @deducted[at] += step.pounds }
   @payable += settlement.payable
   @bushels += settlement.bushels
+  if settlement.payment is some(payment) { @amount += payment.amount }
 }
 
 table label(deduction: Deduction) -> Str {
@@ -38,8 +40,8 @@ table label(deduction: Deduction) -> Str {
 fn short<D: Decimal>(number: D) -> Text { number.text().without_trailing_zeros() }
 
 fn figure_line(title: Str, figure: Str, unit: Str, working: Str) -> Text {
-  line = "  {title.pad_end(16)}{figure.pad_start(12)} {unit}"
-  if working.is_empty() { "{line}\n" } else { "{line}   {working}\n" }
+  line = "  {title.pad_end(16)}{figure.pad_start(12)} {unit.pad_end(2)}"
+  if working.is_empty() { "{line.trim_end()}\n" } else { "{line}   {working}\n" }
 }
 
 fn pounds_line(title: Str, pounds: Int, working: Str = "") -> Text {
@@ -50,10 +52,30 @@ fn bushels_line(bushels: Bushels, working: Str) -> Text {
   figure_line("Payable bushels", bushels.text().with_commas(), "bu", working)
 }
 
-fn terms_section(terms: Terms) -> Text {
+fn amount_line(amount: Dollars, working: Str = "") -> Text {
+  figure_line("Amount due", "${amount.text().with_commas()}", "", working)
+}
+
+// A price has two decimals, or more if it needs them.
+fn price_shown<D: Decimal>(price: D) -> Text {
+  digits = short(price)
+  (dollars, decimals) = digits.cut('.')
+  "${dollars}.{(decimals else "").pad_end(2, '0')}"
+}
+
+fn terms_section(terms: Terms, account: Account?) -> Text {
+  var text = "GRAIN TICKET\n"
+  if account is some(named) {
+    text += printf.replace_control_chars("Farmer {named.farmer}, crop {named.crop}") + "\n"
+  }
+
+  if terms.pricing is some(pricing) {
+    drying = price_shown(pricing.drying_per_point)
+    text += "Price {price_shown(pricing.price)} a bushel, drying {drying} a point\n"
+  }
+
   order = terms.order.map(deduction => deduction.name).join(", ")
-  """
-    GRAIN TICKET
+  text + """
     Standard moisture {short(terms.standard)}%, shrink {short(terms.shrink_per_point)}% a point
     Handling loss {short(terms.handling)}%, {short(terms.pounds_per_bushel)} lb a bushel
     Order of deductions: {order}
@@ -71,6 +93,18 @@ fn step_working(step: Step, load: Load, terms: Terms) -> Text {
   "{share} ({short(points)} over x {short(terms.shrink_per_point)}%)"
 }
 
+fn payment_working(payment: Payment, bushels: Bushels, load: Load, terms: Terms) -> Text {
+  product = "{bushels.text().with_commas()} x {price_shown(payment.price)}"
+  points = grain.points_over_standard(load, terms)
+  if points > 0 and terms.pricing is some(pricing) {
+    drying = "{short(points)} over x {price_shown(pricing.drying_per_point)}"
+    floor = if payment.drying_exceeds_price { ", but not below 0" } else { "" }
+    return "{product} ({price_shown(pricing.price)} less {drying}{floor})"
+  }
+
+  product
+}
+
 fn settled_lines(load: Load, settlement: Settlement, terms: Terms) -> Text {
   var text = "  Moisture {short(load.moisture)}%, dockage {short(load.dockage)}%\n"
   text += pounds_line("Loaded", load.loaded)
@@ -82,7 +116,12 @@ fn settled_lines(load: Load, settlement: Settlement, terms: Terms) -> Text {
 
   text += pounds_line("Payable weight", settlement.payable)
   division = "{settlement.payable.with_commas()} / {short(terms.pounds_per_bushel)}"
-  text + bushels_line(settlement.bushels, division)
+  text += bushels_line(settlement.bushels, division)
+  if settlement.payment is some(payment) {
+    text += amount_line(payment.amount, payment_working(payment, settlement.bushels, load, terms))
+  }
+
+  text
 }
 
 fn totals_section(totals: Totals, refused: Size, terms: Terms) -> Text {
@@ -91,7 +130,12 @@ fn totals_section(totals: Totals, refused: Size, terms: Terms) -> Text {
   text += pounds_line("Delivered", totals.delivered)
   for at, deduction in terms.order { text += pounds_line(label(deduction), totals.deducted[at]) }
   text += pounds_line("Payable weight", totals.payable)
-  text + bushels_line(totals.bushels, "the sum of the loads' bushels")
+  text += bushels_line(totals.bushels, "the sum of the loads' bushels")
+  if terms.pricing is not none {
+    text += amount_line(totals.amount, "the sum of the loads' amounts")
+  }
+
+  text
 }
 
 fn row_title(row: Row) -> Text {
@@ -258,12 +302,12 @@ spec fn weighed_in(row: Row) -> Int {
   if row.readings is :possible(load) { load.loaded - load.empty } else { 0 }
 }
 
-pub fn write(rows: [Row], terms: Terms) -> Ticket {
+pub fn write(rows: [Row], terms: Terms, account: Account? = none) -> Ticket {
   claim are_totals_of(result.totals, paid_rows(rows, terms), terms)
 
   // Between the terms and the totals, each row has one section, in order, and nothing else does.
   claim result.text.bytes
-    == terms_section(terms).bytes
+    == terms_section(terms, account).bytes
       + sections(rows, terms)
       + totals_section(result.totals, result.refusals.size, terms).bytes
 
@@ -275,7 +319,7 @@ pub fn write(rows: [Row], terms: Terms) -> Ticket {
   claim 0 <= result.totals.payable <= rows.sum(row => weighed_in(row))
 
   var ticket = Ticket {
-    text: terms_section(terms),
+    text: terms_section(terms, account),
     refusals: [],
     totals: Totals {},
     paid_lines: Map(),
@@ -283,7 +327,7 @@ pub fn write(rows: [Row], terms: Terms) -> Ticket {
 
   for at, row in rows {
     invariant are_totals_of(ticket.totals, paid_rows(rows[..at], terms), terms)
-    invariant ticket.text.bytes == terms_section(terms).bytes + sections(rows[..at], terms)
+    invariant ticket.text.bytes == terms_section(terms, account).bytes + sections(rows[..at], terms)
     invariant ticket.refusals.map(message => message.bytes) == announcements(rows[..at], terms)
     invariant ticket.totals.loads + ticket.refusals.size == at
     invariant 0 <= ticket.totals.payable <= rows[..at].sum(done => weighed_in(done))

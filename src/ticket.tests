@@ -1,3 +1,5 @@
+import ./grain { Price, Pricing }
+
 const corn = Terms {
   standard: 15,
   shrink_per_point: 1.4,
@@ -178,6 +180,49 @@ test "a cell can't send control codes to the terminal" {
   ticket = ticket_for("A\u{1b}[2J,2,1,15,0\nB,\u{1b}[2J,1,15,0\n")
   expect ticket.text.count("\u{fffd}[2J") == 2
   expect not ticket.text.contains("\u{1b}")
+}
+
+fn priced(price: Price, drying_per_point: Price) -> Terms {
+  Terms { ..corn, pricing: Pricing { price, drying_per_point } }
+}
+
+fn amount_lines(ticket: Ticket) -> List<Text> {
+  ticket.text.lines().filter(line => line.starts_with("  Amount due")).map(line => Text(line))
+}
+
+test "a ticket names its account and its price, with no control codes" {
+  account = Account { farmer: "Hill\u{c}Farm", crop: "\u{1b}corn" }
+  expect write([], priced(100, 0.055), account).text.starts_with("""
+    GRAIN TICKET
+    Farmer Hill\u{fffd}Farm, crop \u{fffd}corn
+    Price $100.00 a bushel, drying $0.055 a point
+    Standard moisture 15%
+    """)
+}
+
+test "an amount's working shows drying only above the standard" {
+  lines = """
+    101,80000,26000,18.5,2
+    102,90000,26000,15,0
+    103,80000,26000,15.0001,2
+    104,80000,26000,57.5,2
+    105,80000,26000,57.5001,2
+    """
+  expect amount_lines(ticket_for(lines, priced(4.25, 0.1))) == [
+    "  Amount due         $3,487.38      894.20 x $3.90 ($4.25 less 3.5 over x $0.10)",
+    "  Amount due         $4,832.85      1,137.14 x $4.25",
+    "  Amount due         $3,996.14      940.27 x $4.24999 ($4.25 less 0.0001 over x $0.10)",
+    "  Amount due             $0.00      380.82 x $0.00 ($4.25 less 42.5 over x $0.10)",
+    "  Amount due             $0.00      380.82 x $0.00 "
+      + "($4.25 less 42.5001 over x $0.10, but not below 0)",
+    "  Amount due        $12,316.37      the sum of the loads' amounts",
+  ]
+}
+
+test "the total adds the printed amounts, and doesn't round again" {
+  // Each load is worth half a cent, and is paid a whole one.
+  ticket = ticket_for("A,2,1,15,0\nB,2,1,15,0\nC,2,1,15,0\n", priced(0.25, 0))
+  expect ticket.text.contains(" $0.03      the sum")
 }
 
 // The rest enters lines that are the same or nearly so, and writes their cells in different ways.
