@@ -143,7 +143,13 @@ fn row_title(row: Row) -> Text {
   "Load {printf.replace_control_chars(row.name)} (line {row.line})"
 }
 
-type Refusal = impossible(reason: Text) | too_wet(Moisture) | row_of_totals | repeats(line: Size)
+pub type Refusal =
+  | impossible(reason: Text)
+  | too_wet(Moisture)
+  | row_of_totals
+  | repeats(line: Size)
+  | no_farmer
+  | no_terms(crop: Text)
 
 fn reason_shown(refusal: Refusal) -> Text {
   match refusal {
@@ -151,11 +157,13 @@ fn reason_shown(refusal: Refusal) -> Text {
     :too_wet(moisture) => "at {short(moisture)}% moisture, shrink would be more than the load"
     :row_of_totals => "this is a row of totals, not a load"
     :repeats(line) => "this line repeats line {line}"
+    :no_farmer => "the load has no farmer"
+    :no_terms(crop) => "there are no terms for crop \"{printf.replace_control_chars(crop)}\""
   }
 }
 
-fn is_row_of_totals(row: Row) -> Bool {
-  ["total", "totals", "subtotal", "grand total"].any(name => row.name.equals_no_case_ascii(name))
+pub fn is_name_for_totals(name: Str) -> Bool {
+  ["total", "totals", "subtotal", "grand total"].any(word => name.equals_no_case_ascii(word))
 }
 
 fn Ticket.refuse(edit self, row: Row, refusal: Refusal) {
@@ -195,7 +203,7 @@ fn Ticket.add(edit self, row: Row, terms: Terms) {
     return @refuse(row, :too_wet(load.moisture))
   }
 
-  if is_row_of_totals(row) { return @refuse(row, :row_of_totals) }
+  if is_name_for_totals(row.name) { return @refuse(row, :row_of_totals) }
   if @paid_lines.get(row.cells) is some(line) { return @refuse(row, :repeats(line)) }
 
   @paid_lines[row.cells] = row.line
