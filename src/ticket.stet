@@ -7,18 +7,18 @@ import ./loads { Account, Row }
 pub type Ticket {
   pub readonly text: Text,
   pub readonly refusals: List<Text>,
-  totals: Totals,
+  pub readonly totals: Totals,
   paid_lines: Map<List<Text>, Size>,  // the number of each paid line, by its cells
 }
 
 // Sums of the loads' printed figures. `deducted` is in the stated order.
-type Totals {
-  loads: Int = 0,
+pub type Totals {
+  pub readonly loads: Int = 0,
   delivered: Int = 0,
   deducted: [Int; 3] = [0, 0, 0],
   payable: Int = 0,
-  bushels: Bushels = 0,
-  amount: Dollars = 0,
+  pub readonly bushels: Bushels = 0,
+  pub readonly amount: Dollars = 0,
 }
   claim @deducted[0] + @deducted[1] + @deducted[2] + @payable == @delivered
 
@@ -48,11 +48,11 @@ fn pounds_line(title: Str, pounds: Int, working: Str = "") -> Text {
   figure_line(title, pounds.with_commas(), "lb", working)
 }
 
-fn bushels_line(bushels: Bushels, working: Str) -> Text {
+pub fn bushels_line(bushels: Bushels, working: Str = "") -> Text {
   figure_line("Payable bushels", bushels.text().with_commas(), "bu", working)
 }
 
-fn amount_line(amount: Dollars, working: Str = "") -> Text {
+pub fn amount_line(amount: Dollars, working: Str = "") -> Text {
   figure_line("Amount due", "${amount.text().with_commas()}", "", working)
 }
 
@@ -124,9 +124,13 @@ fn settled_lines(load: Load, settlement: Settlement, terms: Terms) -> Text {
   text
 }
 
-fn totals_section(totals: Totals, refused: Size, terms: Terms) -> Text {
+pub fn load_count(paid: Int, refused: Int) -> Text {
   left_out = if refused > 0 { ", leaving out {refused.with_commas()} REFUSED" } else { "" }
-  var text = "\nTotal of {totals.loads.with_noun("load")}{left_out}\n"
+  "{paid.with_noun("load")}{left_out}"
+}
+
+fn totals_section(totals: Totals, refused: Size, terms: Terms) -> Text {
+  var text = "\nTotal of {load_count(totals.loads, refused)}\n"
   text += pounds_line("Delivered", totals.delivered)
   for at, deduction in terms.order { text += pounds_line(label(deduction), totals.deducted[at]) }
   text += pounds_line("Payable weight", totals.payable)

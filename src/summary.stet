@@ -1,0 +1,48 @@
+// Adds up a day's tickets by crop and by farmer.
+import printf
+import ./crops { Crops }
+import ./grain { Bushels, Dollars }
+import ./loads { Account }
+import ./ticket { Ticket, amount_line, bushels_line, load_count }
+
+type Tally { paid: Int = 0, refused: Int = 0, bushels: Bushels = 0, amount: Dollars = 0 }
+
+fn Tally.add(edit self, written: Ticket) {
+  @paid += written.totals.loads
+  @refused += written.refusals.size
+  @bushels += written.totals.bushels
+  @amount += written.totals.amount
+}
+
+// The keys are names as the tickets spell them.
+pub type Summary { by_crop: Map<Text, Tally>, by_farmer: Map<Text, Tally>, day: Tally }
+
+pub fn Summary.new() -> Summary { Summary { by_crop: Map(), by_farmer: Map(), day: Tally {} } }
+
+pub fn Summary.add(edit self, account: Account, written: Ticket) {
+  @by_crop.get_or_insert(account.crop, Tally {}).add(written)
+  @by_farmer.get_or_insert(account.farmer, Tally {}).add(written)
+  @day.add(written)
+}
+
+fn title(kind: Str, name: Str, tally: Tally) -> Text {
+  "\n{kind} {printf.replace_control_chars(name)}, {load_count(tally.paid, tally.refused)}\n"
+}
+
+// `on_no_ticket` is the number of lines that were refused without reaching a ticket.
+pub fn Summary.page(self, known: Crops, on_no_ticket: Size) -> Text {
+  var text = "DAY SUMMARY\n"
+  for _, crop in known {
+    tally = @by_crop.get(crop.name) else continue
+    text += title("Crop", crop.name, tally)
+      + bushels_line(tally.bushels)
+      + amount_line(tally.amount)
+  }
+
+  for farmer, tally in @by_farmer {
+    text += title("Farmer", farmer, tally) + amount_line(tally.amount)
+  }
+
+  text += "\nTotal of {load_count(@day.paid, @day.refused + on_no_ticket)}\n"
+  text + amount_line(@day.amount)
+}
