@@ -142,7 +142,7 @@ fn totals_section(totals: Totals, refused: Size, terms: Terms) -> Text {
   text
 }
 
-fn row_title(row: Row) -> Text {
+pub fn row_title(row: Row) -> Text {
   if row.name.is_empty() { return "Line {row.line}" }
   "Load {printf.replace_control_chars(row.name)} (line {row.line})"
 }
@@ -155,7 +155,7 @@ pub type Refusal =
   | no_farmer
   | no_terms(crop: Text)
 
-fn reason_shown(refusal: Refusal) -> Text {
+pub fn reason_shown(refusal: Refusal) -> Text {
   match refusal {
     :impossible(reason) => printf.replace_control_chars(reason)
     :too_wet(moisture) => "at {short(moisture)}% moisture, shrink would be more than the load"
