@@ -1,20 +1,27 @@
-// The command: reads the terms and the file of loads, and prints the ticket.
+// The command: reads the terms and the file of loads, and prints the ticket or the whole day.
 import cli
 import io
 import system
+import ./crops
+import ./day
 import ./grain { Order, Percent, PoundsPerBushel, Terms }
 import ./loads
 import ./ticket
 
 // Prints a ticket with the bushels payable on each truckload. FILE is a CSV file with the headings
 // load, loaded, empty, moisture and dockage. Weights are in pounds, and readings in percent.
+//
+// Give either all five options from --standard to --order, or --terms. That settles a day in
+// dollars, and FILE then needs the headings farmer and crop too. The terms are a CSV file with the
+// headings crop, standard, shrink, handling, pounds-per-bushel, order, price and drying.
 data Options {
-  file: cli.FileOrDash,                // the truckloads, or - for standard input
-  standard: Percent,                   // the buyer's standard moisture
-  shrink: Percent,                     // taken off for each point of moisture above the standard
-  handling: Percent,                   // taken off for spills and dust
-  pounds_per_bushel: PoundsPerBushel,  // such as 56 for corn
-  order: StatedOrder,                  // dockage,moisture,handling in the order to take them
+  file: cli.FileOrDash,                 // the truckloads, or - for standard input
+  standard: Percent?,                   // the buyer's standard moisture
+  shrink: Percent?,                     // taken off for each point of moisture above the standard
+  handling: Percent?,                   // taken off for spills and dust
+  pounds_per_bushel: PoundsPerBushel?,  // such as 56 for corn
+  order: StatedOrder?,                  // dockage,moisture,handling in the order to take them
+  terms: cli.File?,                     // each crop's terms and price, in place of those five
 }
 
 Options is cli.Cli {
@@ -23,7 +30,8 @@ Options is cli.Cli {
   shrink as "--shrink PERCENT",
   handling as "--handling PERCENT",
   pounds_per_bushel as "--pounds-per-bushel POUNDS",
-  order as "--order A,B,C"
+  order as "--order A,B,C",
+  terms as "--terms FILE"
 }
 
 type StatedOrder { deductions: Order }
@@ -44,13 +52,85 @@ fn report(exit_code: u8, message: Str) -> u8 {
   io.report(exit_code, "grain-ticket: {system.unquoted_line(message)}")
 }
 
-spec fn stated_terms(options: Options) -> Terms {
+// An option or a file is bad, so nothing is printed.
+type BadInput { message: Text }
+
+fn missing(option: Str) -> BadInput { BadInput { message: "{option} is needed (see --help)" } }
+
+fn Options.five_terms(self) -> Terms {
   Terms {
-    standard: options.standard,
-    shrink_per_point: options.shrink,
-    handling: options.handling,
-    pounds_per_bushel: options.pounds_per_bushel,
-    order: options.order.deductions,
+    standard: @standard else fail missing("--standard"),
+    shrink_per_point: @shrink else fail missing("--shrink"),
+    handling: @handling else fail missing("--handling"),
+    pounds_per_bushel: @pounds_per_bushel else fail missing("--pounds-per-bushel"),
+    order: @order?.deductions else fail missing("--order"),
+  }
+}
+
+// The name of one of the five options, if any was given.
+fn Options.first_of_five(self) -> Text? {
+  if @standard is not none { return "--standard" }
+  if @shrink is not none { return "--shrink" }
+  if @handling is not none { return "--handling" }
+  if @pounds_per_bushel is not none { return "--pounds-per-bushel" }
+  if @order is not none { return "--order" }
+  none
+}
+
+fn read_loads(options: Options, scope: loads.Scope) -> List<loads.Row> {
+  file = io.reader_or_stdin(options.file.path()).read_all() catch e {
+    fail BadInput { message: "{e}" }
+  }
+
+  loads.read(file, scope) catch e { fail BadInput { message: e.reason } }
+}
+
+fn read_crops(terms_file: cli.File) -> crops.Crops {
+  file = io.reader(terms_file.path()).read_all() catch e { fail BadInput { message: "{e}" } }
+  crops.read(file) catch e { fail BadInput { message: "{terms_file.text()}: {e.reason}" } }
+}
+
+// Returns the exit code.
+fn print(text: Str, refusals: [Text]) -> u8 {
+  io.with_stdout(add => add(text)) catch e {
+    return report(exit_output_lost, "the ticket is incomplete: {e}")
+  }
+
+  for refusal in refusals { Log.line("grain-ticket: {system.unquoted_line(refusal)}") }
+  if refusals.is_empty() { 0 } else { exit_loads_refused }
+}
+
+fn print_ticket(options: Options) -> u8 {
+  terms = options.five_terms()
+  written = ticket.write(read_loads(options, :one_ticket), terms)
+  print(written.text, written.refusals)
+}
+
+fn print_day(options: Options, terms_file: cli.File) -> u8 {
+  if options.first_of_five() is some(option) {
+    fail BadInput { message: "--terms can't be given with {option} (see --help)" }
+  }
+
+  known = read_crops(terms_file)
+  written = day.write(read_loads(options, :whole_day), known)
+  print(written.text, written.refusals)
+}
+
+fn run(options: Options) -> u8 {
+  if options.terms is some(terms_file) {
+    print_day(options, terms_file)
+  } else {
+    print_ticket(options)
+  }
+}
+
+spec fn stated_terms(options: Options) -> Terms? {
+  Terms {
+    standard: try options.standard,
+    shrink_per_point: try options.shrink,
+    handling: try options.handling,
+    pounds_per_bushel: try options.pounds_per_bushel,
+    order: (try options.order).deductions,
   }
 }
 
@@ -59,32 +139,14 @@ fn main() -> u8 {
   // the terms that were given. It's 0 only if no load was refused.
   claim if result <= 1 {
     any cli.read<Options>(_, _, _, _, _) returned given {
-      any io.Reader.read_all(_, _) returned contents {
-        expected = ticket.write(loads.read(contents), stated_terms(given))
-        io.printed() == expected.text.bytes and (result == 0) == expected.refusals.is_empty()
-      }
+      given.terms is not none
+        or stated_terms(given) is some(terms) and any io.Reader.read_all(_, _) returned contents {
+          expected = ticket.write(loads.read(contents), terms)
+          io.printed() == expected.text.bytes and (result == 0) == expected.refusals.is_empty()
+        }
     }
   }
 
   options = cli.read<Options>("grain-ticket", reject_repeats: true) catch e { return cli.report(e) }
-  terms = Terms {
-    standard: options.standard,
-    shrink_per_point: options.shrink,
-    handling: options.handling,
-    pounds_per_bushel: options.pounds_per_bushel,
-    order: options.order.deductions,
-  }
-
-  file = io.reader_or_stdin(options.file.path()).read_all() catch e {
-    return report(exit_bad_input, "{e}")
-  }
-
-  rows = loads.read(file) catch e { return report(exit_bad_input, e.reason) }
-  printed = ticket.write(rows, terms)
-  io.with_stdout(add => add(printed.text)) catch e {
-    return report(exit_output_lost, "the ticket is incomplete: {e}")
-  }
-
-  for refusal in printed.refusals { Log.line("grain-ticket: {system.unquoted_line(refusal)}") }
-  if printed.refusals.is_empty() { 0 } else { exit_loads_refused }
+  run(options) catch e { report(exit_bad_input, e.message) }
 }

@@ -1,5 +1,5 @@
 // These tests run the real main on a simulated machine.
-import server/scenarios { CommandResult, run_command, start_command }
+import server/scenarios { CommandResult, run_command, start_command, write_file }
 
 const heading = "load,loaded,empty,moisture,dockage\n"
 const wet_load = "101,80000,26000,18.5,2\n"
@@ -97,6 +97,80 @@ test "a reader that goes away ends the tool with 141" with scenarios {
     process = start_command("loads.csv {corn}")
     process.close_output()
     expect process.wait_for_exit(1m) == 141
+  })
+}
+
+const day_file =
+  "load,farmer,crop,loaded,empty,moisture,dockage\n" + "101,Hill Farm,corn,80000,26000,18.5,2\n"
+
+const three_crops = """
+  crop,standard,shrink,handling,pounds-per-bushel,order,price,drying
+  corn,15,1.4,0.5,56,"dockage,moisture,handling",4.25,0.04
+  soybeans,13,1.5,0,60,"moisture,dockage,handling",10.1,0.055
+  wheat,13.5,1.2,0.25,60,"dockage,handling,moisture",6,0
+
+  """
+
+fn run_day(file: Str, terms_file: Str = three_crops) -> CommandResult {
+  write_file("terms.csv", terms_file)
+  run_command("- --terms terms.csv", input: file)
+}
+
+test "--terms settles a day, from a file or standard input" with scenarios {
+  with_tool(() => {
+    result = run_day(day_file)
+    expect result.exit_code == 0 and result.stderr == ""
+    expect result.stdout.starts_with("GRAIN TICKET\nFarmer Hill Farm, crop corn\n")
+    expect result.stdout.ends_with("Total of 1 load\n  Amount due         $3,675.16\n")
+
+    write_file("day.csv", day_file)
+    expect run_command("day.csv --terms terms.csv") == result
+  })
+}
+
+test "a line with no ticket is reported, and the others are still paid" with scenarios {
+  with_tool(() => {
+    result = run_day("{day_file}102,Hill Farm,oats,50000,20000,12,1")
+    expect result.exit_code == 1
+    expect result.stderr
+      == "grain-ticket: Load 102 (line 3): there are no terms for crop \"oats\"\n"
+    expect result.stdout.ends_with("leaving out 1 REFUSED\n  Amount due         $3,675.16\n")
+  })
+}
+
+test "--terms can't be given with another term, twice or as -" with scenarios {
+  with_tool(() => {
+    for option in corn.words().list().chunks(2) {
+      expect run_command("loads.csv --terms terms.csv {option.join(" ")}")
+        == stopped_with("--terms can't be given with {option[0]} (see --help)")
+    }
+
+    expect run_command("loads.csv --terms a --terms b")
+      == stopped_with("--terms was given twice (see --help)")
+    expect run_command("loads.csv --terms -", input: three_crops) == stopped_with(
+      "--terms: - isn't accepted in place of a file. "
+        + "For a file with that name, write ./- (see --help)"
+    )
+  })
+}
+
+test "bad terms give no output, even if no load has their crop" with scenarios {
+  wheat_again = "Wheat,13.5,1.2,0.25,60,\"dockage,handling,moisture\",6.1,0\n"
+  with_tool(() => {
+    expect run_day(day_file, three_crops + wheat_again)
+      == stopped_with("terms.csv: line 5: crop \"Wheat\" already has terms on line 4")
+    expect run_day(day_file, three_crops.replace("4.25", "425")) == stopped_with(
+      "terms.csv: line 2: price \"425\" isn't dollars from 0 to 100, with up to 4 decimals"
+    )
+    expect run_command("loads.csv --terms missing")
+      == stopped_with("\"missing\": no such file or folder")
+  })
+}
+
+test "a day's file with no column of farmers gives no output" with scenarios {
+  with_tool(() => {
+    expect run_day("load,crop,loaded,empty,moisture,dockage\n101,corn,80000,26000,18.5,2\n")
+      == stopped_with("line 1: there's no column headed farmer")
   })
 }
 
