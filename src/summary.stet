@@ -3,7 +3,7 @@ import printf
 import ./crops { Crops }
 import ./grain { Bushels, Dollars }
 import ./loads { Account }
-import ./ticket { Ticket, amount_line, bushels_line, load_count }
+import ./ticket { Ticket, add_amount, add_bushels, load_count }
 
 type Tally { paid: Int = 0, refused: Int = 0, bushels: Bushels = 0, amount: Dollars = 0 }
 
@@ -35,14 +35,16 @@ pub fn Summary.page(self, known: Crops, on_no_ticket: Size) -> Text {
   for _, crop in known {
     tally = @by_crop.get(crop.name) else continue
     text += title("Crop", crop.name, tally)
-      + bushels_line(tally.bushels)
-      + amount_line(tally.amount)
+    add_bushels(edit text, tally.bushels)
+    add_amount(edit text, tally.amount)
   }
 
   for farmer, tally in @by_farmer {
-    text += title("Farmer", farmer, tally) + amount_line(tally.amount)
+    text += title("Farmer", farmer, tally)
+    add_amount(edit text, tally.amount)
   }
 
   text += "\nTotal of {load_count(@day.paid, @day.refused + on_no_ticket)}\n"
-  text + amount_line(@day.amount)
+  add_amount(edit text, @day.amount)
+  text
 }

@@ -39,21 +39,31 @@ table label(deduction: Deduction) -> Str {
 
 fn short<D: Decimal>(number: D) -> Text { number.text().without_trailing_zeros() }
 
-fn figure_line(title: Str, figure: Str, unit: Str, working: Str) -> Text {
-  line = "  {title.pad_end(16)}{figure.pad_start(12)} {unit.pad_end(2)}"
-  if working.is_empty() { "{line.trim_end()}\n" } else { "{line}   {working}\n" }
+// Enough spaces to fill out a column, which is at most 16 wide.
+fn padding(shown: Str, width: Size) -> Str { "                "[..max(width - shown.size, 0)] }
+
+// Most of a ticket is these lines, so they're added in place, with no text made along the way.
+fn add_figure(edit text: Text, title: Str, figure: Str, unit: Str, working: Str) {
+  text.add("  {title}{padding(title, 16)}{padding(figure, 12)}{figure}")
+  if not working.is_empty() {
+    text.add(" {unit}{padding(unit, 2)}   {working}")
+  } else if not unit.is_empty() {
+    text.add(" {unit}")
+  }
+
+  text.push('\n')
 }
 
-fn pounds_line(title: Str, pounds: Int, working: Str = "") -> Text {
-  figure_line(title, pounds.with_commas(), "lb", working)
+fn add_pounds(edit text: Text, title: Str, pounds: Int, working: Str = "") {
+  add_figure(edit text, title, pounds.with_commas(), "lb", working)
 }
 
-pub fn bushels_line(bushels: Bushels, working: Str = "") -> Text {
-  figure_line("Payable bushels", bushels.text().with_commas(), "bu", working)
+pub fn add_bushels(edit text: Text, bushels: Bushels, working: Str = "") {
+  add_figure(edit text, "Payable bushels", bushels.text().with_commas(), "bu", working)
 }
 
-pub fn amount_line(amount: Dollars, working: Str = "") -> Text {
-  figure_line("Amount due", "${amount.text().with_commas()}", "", working)
+pub fn add_amount(edit text: Text, amount: Dollars, working: Str = "") {
+  add_figure(edit text, "Amount due", "${amount.text().with_commas()}", "", working)
 }
 
 // A price has two decimals, or more if it needs them.
@@ -107,18 +117,18 @@ fn payment_working(payment: Payment, bushels: Bushels, load: Load, terms: Terms)
 
 fn settled_lines(load: Load, settlement: Settlement, terms: Terms) -> Text {
   var text = "  Moisture {short(load.moisture)}%, dockage {short(load.dockage)}%\n"
-  text += pounds_line("Loaded", load.loaded)
-  text += pounds_line("Empty", load.empty)
-  text += pounds_line("Delivered", settlement.delivered)
+  add_pounds(edit text, "Loaded", load.loaded)
+  add_pounds(edit text, "Empty", load.empty)
+  add_pounds(edit text, "Delivered", settlement.delivered)
   for step in settlement.steps {
-    text += pounds_line(label(step.deduction), step.pounds, step_working(step, load, terms))
+    add_pounds(edit text, label(step.deduction), step.pounds, step_working(step, load, terms))
   }
 
-  text += pounds_line("Payable weight", settlement.payable)
+  add_pounds(edit text, "Payable weight", settlement.payable)
   division = "{settlement.payable.with_commas()} / {short(terms.pounds_per_bushel)}"
-  text += bushels_line(settlement.bushels, division)
+  add_bushels(edit text, settlement.bushels, division)
   if settlement.payment is some(payment) {
-    text += amount_line(payment.amount, payment_working(payment, settlement.bushels, load, terms))
+    add_amount(edit text, payment.amount, payment_working(payment, settlement.bushels, load, terms))
   }
 
   text
@@ -131,12 +141,12 @@ pub fn load_count(paid: Int, refused: Int) -> Text {
 
 fn totals_section(totals: Totals, refused: Size, terms: Terms) -> Text {
   var text = "\nTotal of {load_count(totals.loads, refused)}\n"
-  text += pounds_line("Delivered", totals.delivered)
-  for at, deduction in terms.order { text += pounds_line(label(deduction), totals.deducted[at]) }
-  text += pounds_line("Payable weight", totals.payable)
-  text += bushels_line(totals.bushels, "the sum of the loads' bushels")
+  add_pounds(edit text, "Delivered", totals.delivered)
+  for at, deduction in terms.order { add_pounds(edit text, label(deduction), totals.deducted[at]) }
+  add_pounds(edit text, "Payable weight", totals.payable)
+  add_bushels(edit text, totals.bushels, "the sum of the loads' bushels")
   if terms.pricing is not none {
-    text += amount_line(totals.amount, "the sum of the loads' amounts")
+    add_amount(edit text, totals.amount, "the sum of the loads' amounts")
   }
 
   text
