@@ -113,6 +113,16 @@ spec fn stated_rate(deduction: Deduction, load: Load, terms: Terms) -> Int {
   }
 }
 
+// A load's price, in hundred-millionths of a dollar.
+spec fn stated_price(pricing: Pricing, load: Load, terms: Terms) -> Int {
+  drying = max(load.moisture.units - terms.standard.units, 0) * pricing.drying_per_point.units
+  max(10_000 * pricing.price.units - drying, 0)
+}
+
+pub spec fn cents_due(settlement: Settlement) -> Int {
+  if settlement.payment is some(payment) { payment.amount.units } else { 0 }
+}
+
 // Whether `rounded` is the whole number nearest to the fraction, with a half going up.
 spec fn is_nearest(rounded: Int, numerator: Int, denominator: Int) -> Bool {
   -denominator < 2 * (rounded * denominator - numerator) <= denominator
@@ -156,6 +166,20 @@ pub fn settle(load: Load, terms: Terms) -> Settlement {
     is_nearest(result.bushels.units, result.payable * 100 * 100, terms.pounds_per_bushel.units)
   }
 
+  claim if succeeds { (result.payment is none) == (terms.pricing is none) }
+  claim if succeeds and terms.pricing is some(offer) {
+    result.payment is some(paid)
+      and paid.price.units == stated_price(offer, load, terms)
+      and is_nearest(paid.amount.units, result.bushels.units * paid.price.units, 100_000_000)
+  }
+
+  // Drying never leaves the farmer owing, never raises the price, and isn't charged on dry grain.
+  claim if succeeds and terms.pricing is some(offer) and result.payment is some(paid) {
+    paid.amount >= 0
+      and paid.price.units <= 10_000 * offer.price.units
+      and (load.moisture > terms.standard or paid.price.units == 10_000 * offer.price.units)
+  }
+
   delivered = load.loaded - load.empty
   first = deduct(terms.order[0], delivered, load, terms)
   second = deduct(terms.order[1], first.base - first.pounds, load, terms)
@@ -174,7 +198,17 @@ pub proof fn dry_grain_is_all_paid_alike(load: Load, other: Moisture, terms: Ter
   claim settle(load, terms) == settle(Load { ..load, moisture: other }, terms)
 }
 
-// Rounding can't turn less grain, more water or more chaff into more bushels.
+// A crop's terms give just the pounds and bushels that they would as options.
+pub proof fn a_price_changes_no_weight(load: Load, terms: Terms) {
+  spec as_options = Terms { ..terms, pricing: none }
+
+  claim (settle(load, terms) succeeds) == (settle(load, as_options) succeeds)
+  claim if settle(load, terms) returns priced {
+    settle(load, as_options) == Settlement { ..priced, payment: none }
+  }
+}
+
+// Rounding can't turn less grain, more water or more chaff into more bushels or more dollars.
 pub proof fn a_worse_load_never_pays_more(better: Load, worse: Load, terms: Terms) {
   require worse.loaded - worse.empty <= better.loaded - better.empty
   require worse.moisture >= better.moisture, worse.dockage >= better.dockage
@@ -183,6 +217,10 @@ pub proof fn a_worse_load_never_pays_more(better: Load, worse: Load, terms: Term
   claim if settle(worse, terms) succeeds {
     settle(worse, terms).payable <= settle(better, terms).payable
       and settle(worse, terms).bushels <= settle(better, terms).bushels
+  }
+
+  claim if settle(worse, terms) succeeds {
+    cents_due(settle(worse, terms)) <= cents_due(settle(better, terms))
   }
 
   if settle(worse, terms) succeeds {

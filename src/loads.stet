@@ -2,8 +2,8 @@
 import unicode
 import ./grain { FourPlaces, Load, Moisture, Percent, ScaleWeight, max_pounds }
 import ./sheet {
-  BadFile, BadLine, find_column, is_empty_row, is_filled, is_headed, not_a_percentage,
-  parse_percent, percent_in, split_cells,
+  BadFile, BadLine, find_column, has_one_column, is_empty_row, is_filled, is_headed,
+  not_a_percentage, parse_percent, percent_in, split_cells,
 }
 
 pub type Readings = possible(Load) | impossible(reason: Text)
@@ -48,8 +48,10 @@ fn read_columns(line: Str, scope: Scope) -> Columns {
   claim succeeds
     == (split_cells(line) returns cells
       and every wanted in ["load", "loaded", "empty", "moisture", "dockage"] {
-        cells.count(heading => heading.equals_no_case_ascii(wanted)) == 1
-      })
+        has_one_column(cells, wanted)
+      }
+      and (scope is :one_ticket
+        or (has_one_column(cells, "farmer") and has_one_column(cells, "crop"))))
 
   // No reading is taken from another's column.
   claim if succeeds {
@@ -60,6 +62,12 @@ fn read_columns(line: Str, scope: Scope) -> Columns {
       and is_headed(cells, result.empty, "empty")
       and is_headed(cells, result.moisture, "moisture")
       and is_headed(cells, result.dockage, "dockage")
+  }
+
+  claim if succeeds { result.scope() == scope }
+  claim if succeeds and result.account is some(at) {
+    cells = split_cells(line)
+    is_headed(cells, at.farmer, "farmer") and is_headed(cells, at.crop, "crop")
   }
 
   headings = split_cells(line)
@@ -177,6 +185,15 @@ fn read_row(line: Size, text: Str, columns: Columns) -> Row {
   claim if result.readings is :possible(found) {
     all = split_cells(text)
     result.cells == all and result.name == all[columns.name] and is_as_written(found, all, columns)
+  }
+
+  // A line of a day's file has the farmer and the crop under those headings, whatever its readings.
+  claim if columns.account is some(at)
+      and split_cells(text) returns all
+      and all.size == columns.count {
+    result.account is some(named) and named.farmer == all[at.farmer] and named.crop == all[at.crop]
+  } else {
+    result.account is none
   }
 
   cells = split_cells(text) catch e {

@@ -34,7 +34,14 @@ pub fn check_cell_count(cells: [Text], headings: Size) {
   }
 }
 
+pub spec fn has_one_column(headings: [Text], wanted: Str) -> Bool {
+  headings.count(heading => heading.equals_no_case_ascii(wanted)) == 1
+}
+
 pub fn find_column(headings: [Text], wanted: Str) -> Size {
+  claim succeeds == has_one_column(headings, wanted)
+  claim if succeeds { is_headed(headings, result, wanted) }
+
   at = headings.find_where(heading => heading.equals_no_case_ascii(wanted))
     else fail BadLine { reason: "there's no column headed {wanted}" }
 
@@ -49,7 +56,7 @@ pub fn find_column(headings: [Text], wanted: Str) -> Size {
 pub spec fn is_headed(headings: [Text], at: Int, wanted: Str) -> Bool {
   0 <= at < headings.size
     and headings[at].equals_no_case_ascii(wanted)
-    and headings.count(heading => heading.equals_no_case_ascii(wanted)) == 1
+    and has_one_column(headings, wanted)
 }
 
 pub fn parse_percent(cell: Str) -> Percent? {

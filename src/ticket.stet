@@ -275,6 +275,7 @@ spec fn is_sum(after: Totals, before: Totals, paid: Settlement) -> Bool {
     and after.deducted[2] == before.deducted[2] + paid.steps[2].pounds
     and after.payable == before.payable + paid.payable
     and after.bushels.units == before.bushels.units + paid.bushels.units
+    and after.amount.units == before.amount.units + grain.cents_due(paid)
 }
 
 spec fn are_totals_of(totals: Totals, rows: [Row], terms: Terms) -> Bool {
@@ -285,6 +286,7 @@ spec fn are_totals_of(totals: Totals, rows: [Row], terms: Terms) -> Bool {
     and totals.deducted[2] == sum_of(rows, terms, paid => paid.steps[2].pounds)
     and totals.payable == sum_of(rows, terms, paid => paid.payable)
     and totals.bushels.units == sum_of(rows, terms, paid => paid.bushels.units)
+    and totals.amount.units == sum_of(rows, terms, paid => grain.cents_due(paid))
 }
 
 // A row's place on the ticket: its title, and then either its figures or a refusal.
