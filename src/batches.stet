@@ -16,7 +16,7 @@ pub fn why_no_ticket(row: Row, known: Crops) -> Refusal? {
 
   if account.farmer.is_empty() { return :no_farmer }
   if ticket.is_name_for_totals(account.farmer) { return :row_of_totals }
-  if not known.has(account.crop.lower_ascii()) { return :no_terms(account.crop) }
+  if not known.by_name.has(account.crop.lower_ascii()) { return :no_terms(account.crop) }
   none
 }
 
@@ -41,7 +41,7 @@ pub fn split(rows: [Row], known: Crops) -> List<Batch> {
   for key, group in take groups {
     account = key else continue
     farmer = farmers.get_or_insert(account.farmer, farmer_of(group[0]))
-    batches.push(Batch { farmer, crop: known[account.crop], rows: group })
+    batches.push(Batch { farmer, crop: known.by_name[account.crop], rows: group })
   }
 
   batches.sort_by(batch => (batch.farmer.line, batch.crop.line))

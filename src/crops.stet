@@ -1,12 +1,13 @@
 // Reads the file of terms: a CSV file with a heading line, and then a crop on each line.
 import printf
 import ./grain { FourPlaces, Order, Percent, PoundsPerBushel, Price, Pricing, Terms, TwoPlaces }
-import ./sheet { BadFile, BadLine, find_column, split_cells }
+import ./sheet { BadFile, BadLine, find_column, is_headed, percent_in, split_cells }
 
 pub data Crop { line: Size, name: Text, terms: Terms }
 
-// Each crop by its name in lower case, in the file's order.
-pub type Crops = Map<Text, Crop>
+// The crops are in the file's order.
+pub type Crops { pub readonly by_name: Map<Text, Crop> }
+  claim every key, crop in @by_name { key == crop.name.lower_ascii() }
 
 // Where each column is, and how many there are.
 type Columns {
@@ -20,8 +21,34 @@ type Columns {
   price: Size,
   drying: Size,
 }
+  claim every at in [
+    @crop,
+    @standard,
+    @shrink,
+    @handling,
+    @pounds_per_bushel,
+    @order,
+    @price,
+    @drying,
+  ] {
+    at < @count
+  }
 
 fn read_columns(line: Str) -> Columns {
+  // No term is taken from another's column.
+  claim if succeeds {
+    cells = split_cells(line)
+    result.count == cells.size
+      and is_headed(cells, result.crop, "crop")
+      and is_headed(cells, result.standard, "standard")
+      and is_headed(cells, result.shrink, "shrink")
+      and is_headed(cells, result.handling, "handling")
+      and is_headed(cells, result.pounds_per_bushel, "pounds-per-bushel")
+      and is_headed(cells, result.order, "order")
+      and is_headed(cells, result.price, "price")
+      and is_headed(cells, result.drying, "drying")
+  }
+
   headings = split_cells(line)
   Columns {
     count: headings.size,
@@ -64,7 +91,25 @@ fn read_price(cell: Str, what: Str) -> Price {
   fail BadLine { reason: "{what} \"{cell}\" isn't dollars from 0 to 100, with up to 4 decimals" }
 }
 
+spec fn dollars_in(cell: Text) -> FourPlaces? { FourPlaces.read(cell.trim_prefix("$")) }
+
+spec fn is_as_written(crop: Crop, cells: [Text], columns: Columns) -> Bool {
+  cells.size == columns.count
+    and cells[columns.crop] == crop.name
+    and percent_in(cells[columns.standard]) == crop.terms.standard
+    and percent_in(cells[columns.shrink]) == crop.terms.shrink_per_point
+    and percent_in(cells[columns.handling]) == crop.terms.handling
+    and TwoPlaces.read(cells[columns.pounds_per_bushel]) == crop.terms.pounds_per_bushel
+    and crop.terms.pricing is some(pricing)
+    and dollars_in(cells[columns.price]) == pricing.price
+    and dollars_in(cells[columns.drying]) == pricing.drying_per_point
+}
+
 fn read_crop(line: Size, text: Str, columns: Columns) -> Crop {
+  claim if succeeds {
+    result.line == line and is_as_written(result, split_cells(text), columns)
+  }
+
   cells = split_cells(text)
   sheet.check_cell_count(cells, columns.count)
   name = cells[columns.crop]
@@ -91,6 +136,8 @@ fn bad_line(line: Size, reason: Str) -> BadFile {
 
 // One bad line spoils the whole file, whether or not any load has its crop.
 pub fn read(file: [u8]) -> Crops {
+  claim never panics
+
   lines = sheet.lines_of(file)
   heading_at = sheet.find_heading(lines)
   columns = read_columns(lines[heading_at]) catch e { fail bad_line(heading_at + 1, e.reason) }
@@ -107,5 +154,5 @@ pub fn read(file: [u8]) -> Crops {
     crops[key] = crop
   }
 
-  crops
+  Crops { by_name: crops }
 }

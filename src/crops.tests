@@ -19,14 +19,14 @@ test "a spreadsheet's file is read, whatever its columns' order" {
     pricing: Pricing { price: 2.0025, drying_per_point: 0.2 },
   }
 
-  expect read(file).keys() == ["feed oats"]
-  expect read(file).values() == [Crop { line: 4, name: "Feed oats", terms }]
+  expect read(file).by_name.keys() == ["feed oats"]
+  expect read(file).by_name.values() == [Crop { line: 4, name: "Feed oats", terms }]
 }
 
 test "a price is read back as it was written" (price: Price) {
   limit = each(Price(0), 100, price)
   crops = read(corn_with("price", "{each("", "$")}{limit}"))
-  expect crops["corn"].terms.pricing == Pricing { price: limit, drying_per_point: 0.04 }
+  expect crops.by_name["corn"].terms.pricing == Pricing { price: limit, drying_per_point: 0.04 }
 }
 
 test "dollars have to be in their range, and are never rounded" {
@@ -76,5 +76,5 @@ test "a file needs text and its headings, but no crops" {
     reason: "line 1: there's no column headed drying",
   }
 
-  expect read(heading).is_empty()
+  expect read(heading).by_name.is_empty()
 }

@@ -32,7 +32,7 @@ fn title(kind: Str, name: Str, tally: Tally) -> Text {
 // `on_no_ticket` is the number of lines that were refused without reaching a ticket.
 pub fn Summary.page(self, known: Crops, on_no_ticket: Size) -> Text {
   var text = "DAY SUMMARY\n"
-  for _, crop in known {
+  for _, crop in known.by_name {
     tally = @by_crop.get(crop.name) else continue
     text += title("Crop", crop.name, tally)
     add_bushels(edit text, tally.bushels)

@@ -10,7 +10,7 @@ test "the summary has the crops with a ticket in the terms' order, then the farm
   rows = loads.read("load,loaded,empty,moisture,dockage\nA,50000,20000,15,0\nB,1,2,15,0")
   var summary = Summary()
   for (farmer, crop, lines) in [("Zed", "corn", 2), ("A\u{c}", "wheat", 1), ("A\u{c}", "corn", 1)] {
-    summary.add(Account { farmer, crop }, ticket.write(rows[..lines], known[crop].terms))
+    summary.add(Account { farmer, crop }, ticket.write(rows[..lines], known.by_name[crop].terms))
   }
 
   expect summary.page(known, on_no_ticket: 4) == """
