@@ -8,8 +8,17 @@ pub data Farmer { line: Size, name: Text }
 
 pub data Batch { farmer: Farmer, crop: Crop, rows: List<Row> }
 
+spec fn has_a_ticket(row: Row, known: Crops) -> Bool {
+  row.account is some(named)
+    and named.farmer.size > 0
+    and not ticket.is_named_as_totals(named.farmer)
+    and known.by_name.has(named.crop.lower_ascii())
+}
+
 // Why a row belongs on no ticket, or none if it belongs on one.
 pub fn why_no_ticket(row: Row, known: Crops) -> Refusal? {
+  claim (result is none) == has_a_ticket(row, known)
+
   account = row.account else {
     return if row.readings is :impossible(reason) { :impossible(reason) } else { :no_farmer }
   }
@@ -32,18 +41,85 @@ fn farmer_of(row: Row) -> Farmer {
   Farmer { line: row.line, name: account.farmer }
 }
 
-// Returns the batches in the order that their tickets are printed.
-pub fn split(rows: [Row], known: Crops) -> List<Batch> {
+// Whether a row names a batch's farmer and crop, in any case.
+spec fn is_for(row: Row, batch: Batch) -> Bool {
+  row.account is some(named)
+    and named.farmer.lower_ascii() == batch.farmer.name.lower_ascii()
+    and named.crop.lower_ascii() == batch.crop.name.lower_ascii()
+}
+
+// Whether a batch has its crop's terms, and all of its own rows, in order, and nobody else's.
+spec fn is_whole(batch: Batch, rows: [Row], known: Crops) -> Bool {
+  known.by_name.get(batch.crop.name.lower_ascii()) == batch.crop
+    and batch.rows.size > 0
+    and batch.rows == rows.filter(row => has_a_ticket(row, known) and is_for(row, batch))
+}
+
+fn gather(rows: [Row], known: Crops) -> List<Batch> {
+  claim every batch in result { is_whole(batch, rows, known) }
+  claim every row in rows {
+    result.count(batch => batch.rows.has(row)) == if has_a_ticket(row, known) { 1 } else { 0 }
+  }
+
   var batches = List<Batch>(), farmers = Map<Text, Farmer>()
 
   // The groups come in the order of their first rows.
-  groups = rows.group_by(row => key_of(row, known))
-  for key, group in take groups {
-    account = key else continue
-    farmer = farmers.get_or_insert(account.farmer, farmer_of(group[0]))
-    batches.push(Batch { farmer, crop: known.by_name[account.crop], rows: group })
+  groups = rows.group_by(row => key_of(row, known)).into_list()
+  spec all = groups
+  prove every i in 0..all.size {
+    every j in 0..i { all[j].0 != all[i].0 }
   }
 
+  prove every row in rows {
+    any entry in all { entry.0 == key_of(row, known) }
+  }
+
+  for at, (key, group) in take groups {
+    invariant every name, first in farmers { first.name.lower_ascii() == name }
+    invariant every done in batches { is_whole(done, rows, known) }
+    invariant every row in rows {
+      batches.count(done => done.rows.has(row))
+        == if has_a_ticket(row, known) and all[..at].any(entry => entry.0 == key_of(row, known)) {
+          1
+        } else {
+          0
+        }
+    }
+
+    account = key else continue
+    prove group == rows.filter(row => key_of(row, known) == key)
+    prove key_of(group[0], known) == key
+    farmer = farmers.get_or_insert(account.farmer, farmer_of(group[0]))
+    batch = Batch { farmer, crop: known.by_name[account.crop], rows: group }
+    prove batch.farmer.name.lower_ascii() == account.farmer
+    prove batch.crop.name.lower_ascii() == account.crop
+    prove every row in rows {
+      (key_of(row, known) == key) == (has_a_ticket(row, known) and is_for(row, batch))
+    }
+
+    proof filter_same(
+      rows,
+      row => key_of(row, known) == key,
+      row => has_a_ticket(row, known) and is_for(row, batch),
+    )
+    prove is_whole(batch, rows, known)
+    prove every row in rows { batch.rows.has(row) == (key_of(row, known) == key) }
+    batches.push(batch)
+  }
+
+  batches
+}
+
+// Returns the batches in the order that their tickets are printed.
+pub fn split(rows: [Row], known: Crops) -> List<Batch> {
+  claim every batch in result { is_whole(batch, rows, known) }
+
+  // No row is lost, or is on two tickets.
+  claim every row in rows {
+    result.count(batch => batch.rows.has(row)) == if has_a_ticket(row, known) { 1 } else { 0 }
+  }
+
+  var batches = gather(rows, known)
   batches.sort_by(batch => (batch.farmer.line, batch.crop.line))
   batches
 }

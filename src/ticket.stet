@@ -226,17 +226,17 @@ fn Ticket.add(edit self, row: Row, terms: Terms) {
 }
 
 // The names are README.md's, and are written out so that they don't move with the code's.
-spec fn is_named_as_totals(row: Row) -> Bool {
-  row.name.equals_no_case_ascii("total")
-    or row.name.equals_no_case_ascii("totals")
-    or row.name.equals_no_case_ascii("subtotal")
-    or row.name.equals_no_case_ascii("grand total")
+pub spec fn is_named_as_totals(name: Str) -> Bool {
+  name.equals_no_case_ascii("total")
+    or name.equals_no_case_ascii("totals")
+    or name.equals_no_case_ascii("subtotal")
+    or name.equals_no_case_ascii("grand total")
 }
 
 // What a row has to be paid unless it's a repeat, or none if it has to be refused anyway.
 spec fn owed(row: Row, terms: Terms) -> Settlement? {
   :possible(load) = row.readings else return none
-  if is_named_as_totals(row) { return none }
+  if is_named_as_totals(row.name) { return none }
   if grain.settle(load, terms) returns settlement { settlement } else { none }
 }
 
@@ -251,7 +251,7 @@ spec fn refusal_of(row: Row, original: Size?, terms: Terms) -> Refusal? {
   match row.readings {
     :impossible(reason) => :impossible(reason)
     :possible(load) if grain.settle(load, terms) fails => :too_wet(load.moisture)
-    :possible(_) if is_named_as_totals(row) => :row_of_totals
+    :possible(_) if is_named_as_totals(row.name) => :row_of_totals
     :possible(_) => if original is some(line) { :repeats(line) } else { none }
   }
 }
@@ -375,7 +375,9 @@ pub proof fn nothing_is_overpaid(rows: [Row], terms: Terms) {
   }
 
   claim every row in paid {
-    not is_named_as_totals(row) and row.readings is :possible(load) and 1 <= load.moisture <= 60
+    not is_named_as_totals(row.name)
+      and row.readings is :possible(load)
+      and 1 <= load.moisture <= 60
   }
 
   if rows.size > 0 { nothing_is_overpaid(rows[..rows.size - 1], terms) }
