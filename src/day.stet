@@ -1,5 +1,5 @@
 // Lays out a day: its tickets, the lines that are on none of them, and the summary.
-import ./batches
+import ./batches { Batch }
 import ./crops { Crops }
 import ./loads { Account, Row }
 import ./summary { Summary }
@@ -18,7 +18,7 @@ fn as_stray(row: Row, known: Crops) -> Stray? {
   Stray { title: row_title(row), reason: reason_shown(refusal) }
 }
 
-fn Day.add_ticket(edit self, batch: batches.Batch) {
+fn Day.add_ticket(edit self, batch: Batch) {
   account = Account { farmer: batch.farmer.name, crop: batch.crop.name }
   written = ticket.write(batch.rows, batch.crop.terms, account)
   @text += written.text
@@ -39,9 +39,32 @@ fn Day.add_strays(edit self, strays: [Stray]) {
   @text += page_break
 }
 
+// The sum over the paid loads of the batches that are wanted.
+spec fn cents_of(all: [Batch], is_wanted: fn(Batch) -> Bool) -> Int {
+  all.sum(batch => if is_wanted(batch) {
+    ticket.cents_for(batch.rows, batch.crop.terms)
+  } else {
+    0
+  })
+}
+
+spec fn is_summary_of(sums: Summary, all: [Batch]) -> Bool {
+  sums.day_cents() == cents_of(all, _ => true) and every name: Text {
+    sums.crop_cents(name) == cents_of(all, batch => batch.crop.name == name)
+      and sums.farmer_cents(name) == cents_of(all, batch => batch.farmer.name == name)
+  }
+}
+
 pub fn write(rows: [Row], known: Crops) -> Day {
+  claim is_summary_of(result.summary, batches.split(rows, known))
+
   var day = Day { text: "", refusals: [], summary: Summary() }
-  for batch in batches.split(rows, known) { day.add_ticket(batch) }
+  all = batches.split(rows, known)
+  for at, batch in all {
+    invariant is_summary_of(day.summary, all[..at])
+
+    day.add_ticket(batch)
+  }
 
   strays = rows.filter_map(row => as_stray(row, known))
   day.add_strays(strays)

@@ -16,10 +16,32 @@ fn Tally.add(edit self, written: Ticket) {
 
 // The keys are names as the tickets spell them.
 pub type Summary { by_crop: Map<Text, Tally>, by_farmer: Map<Text, Tally>, day: Tally }
+  claim @day.amount.units == @by_crop.values().sum(tally => tally.amount.units)
+  claim @day.amount.units == @by_farmer.values().sum(tally => tally.amount.units)
+
+spec fn cents_in(tallies: Map<Text, Tally>, name: Text) -> Int {
+  if tallies.get(name) is some(tally) { tally.amount.units } else { 0 }
+}
+
+pub spec fn Summary.crop_cents(self, name: Text) -> Int { cents_in(@by_crop, name) }
+pub spec fn Summary.farmer_cents(self, name: Text) -> Int { cents_in(@by_farmer, name) }
+pub spec fn Summary.day_cents(self) -> Int { @day.amount.units }
 
 pub fn Summary.new() -> Summary { Summary { by_crop: Map(), by_farmer: Map(), day: Tally {} } }
 
 pub fn Summary.add(edit self, account: Account, written: Ticket) {
+  spec cents = written.totals.amount.units
+
+  claim @day_cents() == (old self).day_cents() + cents
+  claim every name: Text {
+    @crop_cents(name) == (old self).crop_cents(name) + if name == account.crop { cents } else { 0 }
+  }
+
+  claim every name: Text {
+    @farmer_cents(name)
+      == (old self).farmer_cents(name) + if name == account.farmer { cents } else { 0 }
+  }
+
   @by_crop.get_or_insert(account.crop, Tally {}).add(written)
   @by_farmer.get_or_insert(account.farmer, Tally {}).add(written)
   @day.add(written)

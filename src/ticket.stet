@@ -267,6 +267,11 @@ spec fn sum_of(rows: [Row], terms: Terms, figure: fn(Settlement) -> Int) -> Int 
   rows.sum(row => if owed(row, terms) is some(settlement) { figure(settlement) } else { 0 })
 }
 
+// What a ticket for these rows has to come to.
+pub spec fn cents_for(rows: [Row], terms: Terms) -> Int {
+  sum_of(paid_rows(rows, terms), terms, paid => grain.cents_due(paid))
+}
+
 spec fn is_sum(after: Totals, before: Totals, paid: Settlement) -> Bool {
   after.loads == before.loads + 1
     and after.delivered == before.delivered + paid.delivered
@@ -328,6 +333,7 @@ spec fn weighed_in(row: Row) -> Int {
 
 pub fn write(rows: [Row], terms: Terms, account: Account? = none) -> Ticket {
   claim are_totals_of(result.totals, paid_rows(rows, terms), terms)
+  claim result.totals.amount.units == cents_for(rows, terms)
 
   // Between the terms and the totals, each row has one section, in order, and nothing else does.
   claim result.text.bytes
