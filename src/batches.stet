@@ -8,7 +8,7 @@ pub data Farmer { line: Size, name: Text }
 
 pub data Batch { farmer: Farmer, crop: Crop, rows: List<Row> }
 
-spec fn has_a_ticket(row: Row, known: Crops) -> Bool {
+pub spec fn has_a_ticket(row: Row, known: Crops) -> Bool {
   row.account is some(named)
     and named.farmer.size > 0
     and not ticket.is_named_as_totals(named.farmer)

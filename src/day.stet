@@ -3,7 +3,7 @@ import ./batches { Batch }
 import ./crops { Crops }
 import ./loads { Account, Row }
 import ./summary { Summary }
-import ./ticket { reason_shown, row_title }
+import ./ticket { Ticket, reason_shown, row_title }
 
 // `refusals` has a message for each line that the text shows as refused.
 pub type Day { pub readonly text: Text, pub readonly refusals: List<Text>, summary: Summary }
@@ -13,14 +13,37 @@ const page_break = "\u{c}\n"
 // A line that's on no ticket, as it's shown.
 type Stray { title: Text, reason: Text }
 
-fn as_stray(row: Row, known: Crops) -> Stray? {
-  refusal = try batches.why_no_ticket(row, known)
-  Stray { title: row_title(row), reason: reason_shown(refusal) }
+fn strays_in(rows: [Row], known: Crops) -> List<Stray> {
+  claim result.size == rows.count(row => not batches.has_a_ticket(row, known))
+
+  rows.filter_map(row => {
+    refusal = try batches.why_no_ticket(row, known)
+    Stray { title: row_title(row), reason: reason_shown(refusal) }
+  })
 }
 
-fn Day.add_ticket(edit self, batch: Batch) {
-  account = Account { farmer: batch.farmer.name, crop: batch.crop.name }
-  written = ticket.write(batch.rows, batch.crop.terms, account)
+fn account_of(batch: Batch) -> Account {
+  Account { farmer: batch.farmer.name, crop: batch.crop.name }
+}
+
+fn ticket_for(batch: Batch) -> Ticket {
+  ticket.write(batch.rows, batch.crop.terms, account_of(batch))
+}
+
+spec fn ticket_pages(tickets: [Ticket]) -> [u8] {
+  tickets.flat_map(written => written.text.bytes + page_break.bytes)
+}
+
+spec fn stray_sections(strays: [Stray]) -> [u8] {
+  strays.flat_map(stray => "\n{stray.title}\n  REFUSED: {stray.reason}\n".bytes)
+}
+
+spec fn strays_page(strays: [Stray]) -> [u8] {
+  if strays.size == 0 { return [] }
+  "NOT ON ANY TICKET\n".bytes + stray_sections(strays) + page_break.bytes
+}
+
+fn Day.add_ticket(edit self, account: Account, written: Ticket) {
   @text += written.text
   @text += page_break
   @refusals.extend(written.refusals)
@@ -28,10 +51,17 @@ fn Day.add_ticket(edit self, batch: Batch) {
 }
 
 fn Day.add_strays(edit self, strays: [Stray]) {
+  claim @text.bytes == (old @text).bytes + strays_page(strays)
+  claim @refusals.size == (old @refusals).size + strays.size
+
   if strays.is_empty() { return }
 
   @text += "NOT ON ANY TICKET\n"
-  for stray in strays {
+  spec above = @text.bytes
+  for at, stray in strays {
+    invariant @text.bytes == above + stray_sections(strays[..at])
+    invariant @refusals.size == (old @refusals).size + at
+
     @text += "\n{stray.title}\n  REFUSED: {stray.reason}\n"
     @refusals.push("{stray.title}: {stray.reason}")
   }
@@ -55,19 +85,42 @@ spec fn is_summary_of(sums: Summary, all: [Batch]) -> Bool {
   }
 }
 
+spec fn is_laid_out(day: Day, tickets: [Ticket], strays: [Stray], summary_page: [u8]) -> Bool {
+  day.text.bytes == ticket_pages(tickets) + strays_page(strays) + summary_page
+    and day.refusals.size == tickets.sum(written => written.refusals.size) + strays.size
+}
+
 pub fn write(rows: [Row], known: Crops) -> Day {
   claim is_summary_of(result.summary, batches.split(rows, known))
 
-  var day = Day { text: "", refusals: [], summary: Summary() }
-  all = batches.split(rows, known)
-  for at, batch in all {
-    invariant is_summary_of(day.summary, all[..at])
-
-    day.add_ticket(batch)
+  // The text has each batch's ticket, then each line that has none, then the summary.
+  claim any tickets: [Ticket] {
+    sorted = batches.split(rows, known)
+    left_out = strays_in(rows, known)
+    tickets.size == sorted.size
+      and every at in 0..sorted.size { identical(tickets[at], ticket_for(sorted[at])) }
+      and is_laid_out(result, tickets, left_out, result.summary.page(known, left_out.size))
   }
 
-  strays = rows.filter_map(row => as_stray(row, known))
+  var day = Day { text: "", refusals: [], summary: Summary() }
+  all = batches.split(rows, known)
+  spec var added: List<Ticket> = []
+  for at, batch in all {
+    invariant is_summary_of(day.summary, all[..at])
+    invariant added.size == at
+      and every done in 0..at { identical(added[done], ticket_for(all[done])) }
+    invariant day.text.bytes == ticket_pages(added)
+    invariant day.refusals.size == added.sum(done => done.refusals.size)
+
+    written = ticket_for(batch)
+    day.add_ticket(account_of(batch), written)
+    spec added += [written]
+  }
+
+  strays = strays_in(rows, known)
   day.add_strays(strays)
-  day.text += day.summary.page(known, on_no_ticket: strays.size)
+  summary_page = day.summary.page(known, on_no_ticket: strays.size)
+  day.text += summary_page
+  prove is_laid_out(day, added, strays, summary_page)
   day
 }

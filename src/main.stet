@@ -86,7 +86,7 @@ fn read_loads(options: Options, scope: loads.Scope) -> List<loads.Row> {
 }
 
 fn read_crops(terms_file: cli.File) -> crops.Crops {
-  file = io.reader(terms_file.path()).read_all() catch e { fail BadInput { message: "{e}" } }
+  file = io.read(terms_file.path()) catch e { fail BadInput { message: "{e}" } }
   crops.read(file) catch e { fail BadInput { message: "{terms_file.text()}: {e.reason}" } }
 }
 
@@ -144,6 +144,18 @@ fn main() -> u8 {
           expected = ticket.write(loads.read(contents), terms)
           io.printed() == expected.text.bytes and (result == 0) == expected.refusals.is_empty()
         }
+    }
+  }
+
+  // With --terms, the same goes for the whole day, on the terms that were read.
+  claim if result <= 1 {
+    any cli.read<Options>(_, _, _, _, _) returned given {
+      given.terms is none or any io.read(_, _) returned terms {
+        any io.Reader.read_all(_, _) returned contents {
+          expected = day.write(loads.read(contents, :whole_day), crops.read(terms))
+          io.printed() == expected.text.bytes and (result == 0) == expected.refusals.is_empty()
+        }
+      }
     }
   }
 
