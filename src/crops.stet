@@ -134,9 +134,23 @@ fn bad_line(line: Size, reason: Str) -> BadFile {
   BadFile { reason: "line {line}: {printf.replace_control_chars(reason)}" }
 }
 
+// Whether the line at `at` is blank, or is a crop that's kept under its name.
+spec fn is_kept(lines: [Str], at: Int, columns: Columns, crops: Map<Text, Crop>) -> Bool {
+  not sheet.is_filled(lines[at])
+    or (read_crop(at + 1, lines[at], columns) returns crop
+      and crops.get(crop.name.lower_ascii()) == crop)
+}
+
 // One bad line spoils the whole file, whether or not any load has its crop.
 pub fn read(file: [u8]) -> Crops {
   claim never panics
+
+  // No line is skipped as bad, and none replaces another's terms.
+  claim if succeeds {
+    all = sheet.lines_of(file)
+    top = sheet.find_heading(all)
+    every at in top + 1..all.size { is_kept(all, at, read_columns(all[top]), result.by_name) }
+  }
 
   lines = sheet.lines_of(file)
   heading_at = sheet.find_heading(lines)
@@ -144,6 +158,8 @@ pub fn read(file: [u8]) -> Crops {
 
   var crops = Map<Text, Crop>()
   for at in heading_at + 1..lines.size {
+    invariant every done in heading_at + 1..at { is_kept(lines, done, columns, crops) }
+
     if sheet.is_empty_row(lines[at]) { continue }
     crop = read_crop(at + 1, lines[at], columns) catch e { fail bad_line(at + 1, e.reason) }
     key = crop.name.lower_ascii()
