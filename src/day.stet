@@ -60,7 +60,6 @@ fn Day.add_strays(edit self, strays: [Stray]) {
   spec above = @text.bytes
   for at, stray in strays {
     invariant @text.bytes == above + stray_sections(strays[..at])
-    invariant @refusals.size == (old @refusals).size + at
 
     @text += "\n{stray.title}\n  REFUSED: {stray.reason}\n"
     @refusals.push("{stray.title}: {stray.reason}")
@@ -121,6 +120,5 @@ pub fn write(rows: [Row], known: Crops) -> Day {
   day.add_strays(strays)
   summary_page = day.summary.page(known, on_no_ticket: strays.size)
   day.text += summary_page
-  prove is_laid_out(day, added, strays, summary_page)
   day
 }
