@@ -55,6 +55,14 @@ spec fn is_whole(batch: Batch, rows: [Row], known: Crops) -> Bool {
     and batch.rows == rows.filter(row => has_a_ticket(row, known) and is_for(row, batch))
 }
 
+proof fn a_group_is_a_whole_batch(batch: Batch, key: Account, rows: [Row], known: Crops) {
+  require batch.rows.size > 0, batch.rows == rows.filter(row => key_of(row, known) == key)
+  require batch.farmer.name.lower_ascii() == key.farmer, known.by_name.get(key.crop) == batch.crop
+
+  claim is_whole(batch, rows, known)
+  claim every row in rows { batch.rows.has(row) == (key_of(row, known) == key) }
+}
+
 fn gather(rows: [Row], known: Crops) -> List<Batch> {
   claim every batch in result { is_whole(batch, rows, known) }
   claim every row in rows {
@@ -91,19 +99,7 @@ fn gather(rows: [Row], known: Crops) -> List<Batch> {
     prove key_of(group[0], known) == key
     farmer = farmers.get_or_insert(account.farmer, farmer_of(group[0]))
     batch = Batch { farmer, crop: known.by_name[account.crop], rows: group }
-    prove batch.farmer.name.lower_ascii() == account.farmer
-    prove batch.crop.name.lower_ascii() == account.crop
-    prove every row in rows {
-      (key_of(row, known) == key) == (has_a_ticket(row, known) and is_for(row, batch))
-    }
-
-    proof filter_same(
-      rows,
-      row => key_of(row, known) == key,
-      row => has_a_ticket(row, known) and is_for(row, batch),
-    )
-    prove is_whole(batch, rows, known)
-    prove every row in rows { batch.rows.has(row) == (key_of(row, known) == key) }
+    proof a_group_is_a_whole_batch(batch, account, rows, known)
     batches.push(batch)
   }
 
