@@ -2,6 +2,7 @@
 
 Turns truck scale weights into payable bushels. It takes dockage, moisture shrink and handling loss
 in the order that you state, and prints the working, so a farmer can check the ticket by hand.
+It can also settle a whole day in dollars, by farmer and crop.
 
 ## Running it
 
@@ -13,7 +14,8 @@ and moisture and dockage are percentages.
     102,61240,24180,13.9,0.8
 
 Build the program, and give it the file (or `-` for standard input) and the buyer's terms. All five
-options are required. `--shrink` is the percentage taken for each point above the standard.
+options are required, unless you give `--terms` (below). `--shrink` is the percentage taken for each
+point above the standard.
 
     stet build
     tmp/main examples/loads.csv --standard 15 --shrink 1.4 --handling 0.5 \
@@ -71,6 +73,41 @@ The repeated heading is then refused, like any line that isn't a load. Otherwise
 The exit code is 0 if every load was paid, 1 if some were refused, 2 if a bad option or file meant
 no ticket, and 3 if the ticket couldn't be written. It's 141 if a pipe was closed early.
 
+## Settling a day
+
+Give `--terms FILE` in place of the five options. It can't be given with any of them, or as `-`.
+
+    tmp/main examples/day.csv --terms examples/terms.csv
+
+The terms are a CSV file with a line for each crop. A percentage may end in %. Price and drying are
+dollars a bushel, from 0 to 100 with up to 4 decimals, and may begin with $. A bad line, or an empty
+or repeated crop, means no output and exit code 2, even if no load has that crop.
+
+    crop,standard,shrink,handling,pounds-per-bushel,order,price,drying
+    corn,15,1.4,0.5,56,"dockage,moisture,handling",4.25,0.04
+
+The loads' file then needs `farmer` and `crop` columns too. They match whatever the case of A to Z,
+but any other difference, such as `Hill Farms` for `Hill Farm`, makes another farmer. A repeat still
+needs the same text, so a load that's entered again under `HILL FARM` is paid twice.
+
+Each farmer gets a ticket for each of their crops, even if all its lines are refused. Farmers are
+ordered and spelled by their first line that's on a ticket, and crops as in the terms. Each paid
+load ends with its amount:
+
+      Amount due         $3,675.16      894.20 x $4.11 ($4.25 less 3.5 over x $0.04)
+
+A load's price is its crop's, less drying for each point of moisture over the standard, in
+proportion. It's never rounded, and never below 0. The amount is the printed bushels times that
+price, to the nearest cent, with halves going up. Each total is the sum of printed amounts.
+
+After the tickets, `NOT ON ANY TICKET` refuses each line that can't be split or has the wrong number
+of cells, has no farmer, has one of the four names for totals as its farmer, or has a crop with no
+terms. The first of those that applies is the reason. `DAY SUMMARY` comes last, with each crop's
+bushels and amount, each farmer's amount and the day's. A form feed puts each part on its own page.
+
+200,000 loads take about a second. If each has its own farmer, they take up to about 1.6 seconds,
+and 550 MB of memory.
+
 ## What's proved
 
 For every load and all terms that the program accepts (src/grain.stet):
@@ -81,19 +118,23 @@ For every load and all terms that the program accepts (src/grain.stet):
   left, to the nearest pound. Bushels are the payable weight over the pounds per bushel, to the
   nearest hundredth.
 - Grain at or below the standard has no shrink, and is paid the same however dry it is.
-- Other things being equal, a lighter, wetter or dirtier load is never paid more.
+- Other things being equal, a lighter, wetter or dirtier load is never paid more, in bushels or in
+  dollars.
+- A load's price is its crop's less drying, exactly, or 0 if that's less. Its amount is its bushels
+  times that price, to the nearest cent. Having a price changes none of its pounds or bushels.
 - The arithmetic of a load never crashes, and refuses it exactly when shrink would be over 100%.
 
-For every file (src/loads.stet):
+For every file of loads (src/loads.stet):
 
 - The heading is the first line that isn't blank. The file is accepted exactly when it's UTF-8, the
-  heading names each of the five columns once, and no later heading with other columns is found. A
-  possible load is never mistaken for one. Reading a file never crashes.
+  heading names each of the five columns once (seven with `--terms`), and no later heading with
+  other columns is found. A possible load is never mistaken for one. Reading a file never crashes.
 - Each later line that isn't blank is read once, in order, and keeps its line number. A blank line
   has only commas, spaces and tabs.
 - A line is taken as a load exactly when it can be split into a cell for each heading, has a name,
   and has possible weights, moisture from 1 to 60 and dockage from 0 to 100. The load then has the
   numbers under those headings, unrounded.
+- With `--terms`, a line that has a cell for each heading has the farmer and crop under theirs.
 
 These start from a line's cells. Splitting a line into cells and finding a later heading are only
 tested.
@@ -108,28 +149,46 @@ For every ticket (src/ticket.stet):
   60. A load with no other fault is either paid, or has the same cells as one that is.
 - A repeat of an earlier line never changes which lines are paid.
 - The loads paid and the loads refused add up to the number of those lines.
-- Each total, including the bushels, is the sum of that figure over the paid loads.
+- Each total, including the bushels and the amount, is the sum of that figure over the paid loads.
 - The total deductions and total payable weight add up to the total delivered, and the total payable
   weight is never more than the loads weighed.
+
+For every file of terms (src/crops.stet), again starting from a line's cells:
+
+- If it's accepted, each line after the heading that isn't blank gives a crop, with the name and the
+  numbers under its headings, unrounded. No two have the same name. Reading it never crashes.
+
+For every day (src/batches.stet, src/day.stet and src/summary.stet):
+
+- A line is on exactly one ticket if it has a farmer who isn't named as totals, and a crop that has
+  terms. Otherwise it's on none, and there are as many refusals after the tickets as such lines.
+- A ticket has all the lines of its farmer and crop, in order, and no others. It's the ticket above,
+  on that crop's terms, and it's printed once.
+- The day's amount is the sum over its farmers, over its crops and over its paid loads. Each
+  farmer's and each crop's amount is the sum over their own paid loads.
 
 These stop at the figures that are handed to the layout. Writing them out is only tested.
 
 For the command (src/main.stet): if it was asked for a ticket and ends with 0 or 1, it has printed
-just that ticket, for the bytes that it read and the options as they were parsed. The code is 0
-exactly when no load was refused.
+just that ticket, for the bytes that it read and the options as they were parsed. With `--terms`,
+it has printed just the day for the two files that it read. The code is 0 exactly when no load was
+refused.
 
 The proofs assume that memory doesn't run out, and that Stet's libraries keep their own claims.
 
 ## What's checked at run time
 
 A total too large for 64 bits stops the program before it prints anything. That takes over 900
-million loads.
+million loads, or with `--terms`, over 9 million that are each worth the most possible, $10 billion.
 
 ## What's only tested
 
 - Splitting a line into cells, with its quotes and spaces, and finding a later heading.
 - That a copy of a line that's put above it leaves the totals as they were.
 - The layout: the terms, each load's figures and working, the totals, and the wording of refusals.
+- The order and spelling of farmers and crops, the titles and reasons under `NOT ON ANY TICKET`, and
+  the summary's layout, bushels and counts of loads.
+- That good terms are accepted, and reading a crop's order of deductions.
 - Parsing the options, opening the right file, and giving a ticket whenever both are good.
 - Repeating refusals on standard error, exit codes 2 and 3, and noticing that output was lost.
 
@@ -137,5 +196,7 @@ One test generates terms and files, with percentages of 4 decimals, and with imp
 repeated and blank lines and rows of totals among the loads. It runs each in all six orders, and
 compares every word of the ticket and of standard error with separately written arithmetic
 (src/main.tests). Others generate files with their columns in any order, quoted or not, and join
-them (src/loads.tests), or repeat lines with other quotes and spaces (src/ticket.tests). The scripts
-in test/ run the built program on 200,000 loads, on those entered twice, and on a full disk.
+them (src/loads.tests), or repeat lines with other quotes and spaces (src/ticket.tests). Another
+generates whole days, compares each ticket with what the five options print, and works out the money
+separately (src/main.tests). The scripts in test/ run the built program on 200,000 loads, on those
+entered twice, on 200,000 farmers, and on a full disk.
