@@ -1,14 +1,17 @@
 # Notes
 
 ## Open questions
-- Is a line a repeat if it differs from a paid one only in the case of its farmer or crop? For now
-  it isn't, since a repeat has the same text in every cell. Both are paid, on the same ticket.
+- Should a moisture step round dry grain up past the standard? With a standard of 15.5 and a step
+  of 1, a reading of 15.2 or 15.5 would become 16 and lose weight to shrink, against rule 3 and
+  SPEC.md. For now such a reading is taken as it's written, with no shrink and no drying. It only
+  arises if the standard isn't a multiple of the step.
 
 ## Rules that must always hold
 1. The deductions and the payable weight on my ticket add back to what I delivered, exactly, and
    what I delivered is my loaded weight less my empty weight.
 2. Each deduction is taken once, in the stated order, from the weight that the one before left.
-3. Grain at or below the standard moisture loses nothing to shrink, and earns nothing extra.
+3. Grain at or below the standard moisture loses nothing to shrink, and earns nothing extra. That
+   goes by its reading, whatever the moisture step.
 4. No deduction is off its stated percentage by more than half a pound, and my bushels are within
    half a hundredth of my payable weight divided by the pounds per bushel.
 5. My payable weight is never more than I delivered or less than nothing, and among possible
@@ -17,7 +20,7 @@
 7. A row with moisture outside 1 to 60 is never paid, and nor is one named total, totals, subtotal
    or grand total, in any case.
 8. A line is paid once at most, however often it's repeated, and repeating it never changes what's
-   paid.
+   paid. With `--terms`, that holds whatever the case of A to Z in its farmer and crop.
 9. Every possible load that rules 7 and 8 allow is paid, unless its shrink would be over 100%. With
    `--terms`, it also needs a crop that has terms, and a farmer who isn't named as totals.
 10. With `--terms`, every line appears exactly once, and never on another farmer's or crop's ticket.
@@ -25,11 +28,17 @@
 12. My amount is my printed bushels times my price, to the nearest cent, with halves going up. That
     price is the crop's less drying, and is never rounded or below 0.
 13. The day's amount equals the sum over farmers, over crops and over paid loads, to the cent.
+14. The moisture that I'm charged on is never below my reading, and is less than one step above it.
+15. A reading that's already a multiple of the step is paid just as it would be with no step.
 
 ## Other rules that a user would notice
 - Part of a point of moisture is charged in proportion: 0.5 points over at 1.4% a point is 0.7%.
-- Readings are used as given, whatever the order. So the order changes how much each deduction
-  takes, but it changes the payable weight only through rounding.
+  With a step, the reading is first rounded up to a multiple of it. Shrink, drying and the refusal
+  for too much shrink then go by that figure, but the limits of 1 to 60 go by the reading.
+- A step is read like the percentages beside it, so 0.50 is 0.5, and in the terms so is 0.5%. Two
+  `moisture-step` columns are a bad line.
+- The order doesn't change the readings that are used. So it changes how much each deduction takes,
+  but it changes the payable weight only through rounding.
 - Bushels round to the nearest hundredth, so the limit in rule 5 is in pounds: 1 lb at 56 lb a
   bushel is paid 0.02 bushels.
 - The file is UTF-8, with commas between cells. Its headings may be in any order and any case.
@@ -46,7 +55,7 @@
 - The last line needs no line ending, since some programs leave it off.
 - A line that has no load name, or more or fewer cells than the heading, is refused.
 - A load's name is only a label, such as a truck's number. Two loads with one name are both paid,
-  if any other cell differs.
+  if any other cell differs. With `--terms`, the case of the farmer or crop isn't a difference.
 - Spaces around a cell are dropped, and so are those just inside its quotes. A line with a space
   outside a cell's quotes can't be split, and is refused for that, even if it's a repeat.
 - In the file, a weight may have thousands commas if it's quoted, and a reading may end in %.
