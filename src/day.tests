@@ -430,7 +430,38 @@ test "an unknown crop can't break a page" {
     """)
 }
 
-test "lines that differ only in the case of their farmer aren't repeats" {
-  day = day_for("{heading}A,Ann,corn,2,1,15,0\nA,ANN,corn,2,1,15,0")
-  expect day.refusals.is_empty() and day.text.contains("Farmer Ann, 2 loads\n")
+test "a line that differs only in the case of its farmer or crop is a repeat" {
+  day = day_for(
+    heading + """
+      a1,Hill Farm,corn,80000,26000,18.5,2
+      a1,HILL FARM,corn,80000,26000,18.5,2
+      a1,Hill Farm,Corn,80000,26000,18.5,2
+      A1,Hill Farm,corn,80000,26000,18.5,2
+      """
+  )
+  expect day.refusals
+    == ["Load a1 (line 3): this line repeats line 2", "Load a1 (line 4): this line repeats line 2"]
+  expect day.text.ends_with("""
+    Farmer Hill Farm, 2 loads, leaving out 2 REFUSED
+      Amount due         $7,350.32
+
+    Total of 2 loads, leaving out 2 REFUSED
+      Amount due         $7,350.32
+
+    """)
+}
+
+test "case still counts in another column, beyond A to Z, and without --terms" {
+  file = """
+    note,load,farmer,crop,loaded,empty,moisture,dockage
+    ann,A,Ann,corn,2,1,15,0
+    ANN,A,Ann,corn,2,1,15,0
+    ann,A,Éa,corn,2,1,15,0
+    ann,A,éa,corn,2,1,15,0
+    ann,A,ANN,CORN,2,1,15,0
+    """
+  expect day_for(file).refusals == ["Load A (line 6): this line repeats line 2"]
+
+  corn = crops.read(three_crops).by_name["corn"].terms
+  expect ticket.write(loads.read(file), corn).totals.loads == 5
 }

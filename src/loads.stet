@@ -16,7 +16,8 @@ pub data Account { farmer: Text, crop: Text }
 
 // `cells` has every column, without the quotes and spaces around each cell. It's empty if the line
 // can't be split, and `name` is empty then or if the line has none. A row has an `account` if it's
-// from a day's file, and has a cell for each heading.
+// from a day's file, and has a cell for each heading. If it's a possible load too, `cells` has its
+// farmer and crop in lower case, since rows with the same `cells` are repeats.
 pub data Row {
   line: Size,
   name: Text,
@@ -176,6 +177,24 @@ fn read_account(cells: [Text], columns: Columns) -> Account? {
   Account { farmer: cells[at.farmer], crop: cells[at.crop] }
 }
 
+fn fold_account_case(take cells: List<Text>, columns: Columns) -> List<Text> {
+  if columns.account is some(at) {
+    cells[at.farmer] = cells[at.farmer].lower_ascii()
+    cells[at.crop] = cells[at.crop].lower_ascii()
+  }
+
+  cells
+}
+
+// A cell as it's compared with a paid line's. Case is ignored only in a day's farmer and crop.
+spec fn as_compared(cells: [Text], at: Int, columns: Columns) -> [u8] {
+  if columns.account is some(named) and (at == named.farmer or at == named.crop) {
+    cells[at].lower_ascii().bytes
+  } else {
+    cells[at].bytes
+  }
+}
+
 fn read_row(line: Size, text: Str, columns: Columns) -> Row {
   // An impossible reading never becomes a load, and a possible one is never turned away.
   claim (result.readings is :possible(_))
@@ -184,7 +203,10 @@ fn read_row(line: Size, text: Str, columns: Columns) -> Row {
   // The load has the cells, the name and the readings that its line has, unrounded.
   claim if result.readings is :possible(found) {
     all = split_cells(text)
-    result.cells == all and result.name == all[columns.name] and is_as_written(found, all, columns)
+    result.cells.size == all.size
+      and (every at in 0..all.size { result.cells[at].bytes == as_compared(all, at, columns) })
+      and result.name == all[columns.name]
+      and is_as_written(found, all, columns)
   }
 
   // A line of a day's file has the farmer and the crop under those headings, whatever its readings.
@@ -206,7 +228,7 @@ fn read_row(line: Size, text: Str, columns: Columns) -> Row {
     return Row { line, name, cells, readings: :impossible(e.reason), account }
   }
 
-  Row { line, name, cells, readings: :possible(load), account }
+  Row { line, name, cells: fold_account_case(cells, columns), readings: :possible(load), account }
 }
 
 // Whether a line names three of the columns. It isn't split as CSV, since a heading may be

@@ -562,7 +562,8 @@ test "each kind of slip is refused, and the loads around it are paid" with scena
 }
 
 // The rest checks a whole day. Apart from its money, each ticket has to be what the five options
-// print for the same file with everyone else's lines left blank. The money is worked out by hand.
+// print for the same file with everyone else's lines left blank, and one spelling of the farmer and
+// the crop. The money is worked out by hand.
 table Farmer  | text: Str     | person: Int {
   hill        | "Hill Farm"   | 1
   hill_upper  | "HILL FARM"   | 1
@@ -609,10 +610,10 @@ fn terms_text(offers: [Offer; 2]) -> Text {
   text
 }
 
-fn day_text(entries: [Entry], is_kept: fn(Entry) -> Bool) -> Text {
+fn day_text(entries: [Entry]) -> Text {
   var text = "farmer,crop,{heading}"
   for entry in entries {
-    if is_kept(entry) and entry.line is not :blank(_) {
+    if entry.line is not :blank(_) {
       text += "\"{entry.farmer.text}\",{entry.crop.text},{entry.line.text()}"
     }
 
@@ -620,6 +621,13 @@ fn day_text(entries: [Entry], is_kept: fn(Entry) -> Bool) -> Text {
   }
 
   text
+}
+
+// The same line, with its farmer and crop in another case if they have one.
+fn Entry.respelled(self) -> Entry {
+  farmer = Farmer.all.first_where(other => other != @farmer and other.person == @farmer.person)
+  crop = Crop.all.first_where(other => other != @crop and other.place == @crop.place)
+  Entry { farmer: farmer else @farmer, crop: crop else @crop, line: @line }
 }
 
 fn Entry.why_no_ticket(self) -> Text? {
@@ -681,7 +689,13 @@ fn WorkedDay.add_ticket(edit self, entries: [Entry], farmer: Farmer, crop: Int, 
   terms = offer.five_terms()
   arguments = "- --standard {terms[0]} --shrink {terms[1]} --handling {terms[2]} "
     + "--pounds-per-bushel {terms[3]} --order {terms[4]}"
-  plain = run_command(arguments, input: day_text(entries, entry => entry.is_on(farmer, crop)))
+  spelled_alike = entries.map(entry => if entry.is_on(farmer, crop) {
+    Entry { ..own[0], line: entry.line }
+  } else {
+    Entry { ..entry, line: :blank(:nothing) }
+  })
+
+  plain = run_command(arguments, input: day_text(spelled_alike))
   var sections = plain.stdout.trim_end().split_text("\n\n").map(section => Text(section))
   sections[0] = "GRAIN TICKET\nFarmer {farmer.text}, crop {crop_names[crop]}\n"
     + "Price {as_price(offer.price)} a bushel, drying {as_price(offer.drying)} a point"
@@ -759,7 +773,7 @@ fn expect_day_to_check_out(entries: [Entry], offers: [Offer; 2]) {
   worked.add_lines_with_no_ticket(entries)
   worked.add_summary(farmers)
 
-  result = run_day(day_text(entries, _ => true), terms_text(offers))
+  result = run_day(day_text(entries), terms_text(offers))
   expect result.stdout.split_text("\u{c}\n").map(page => printed_lines(page))
     == worked.pages.map(page => printed_lines(page))
   expect result.stderr == worked.stderr
@@ -767,7 +781,8 @@ fn expect_day_to_check_out(entries: [Entry], offers: [Offer; 2]) {
 }
 
 test "a printed day checks out by hand" (entries: List<Entry>, offers: [Offer; 2]) with scenarios {
-  with_tool(() => expect_day_to_check_out(entries + entries.first_items(2), offers))
+  repeats = entries.first_items(2) + entries.last_items(2).map(entry => entry.respelled())
+  with_tool(() => expect_day_to_check_out(entries + repeats, offers))
 }
 
 // Generated days may miss a combination, so this one has them all, twice.
