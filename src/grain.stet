@@ -16,6 +16,9 @@ pub type Bushels = Decimal(2)
 // No grain is drier or wetter than this. A spreadsheet may save 18.5% as 0.185.
 pub type Moisture = FourPlaces where 1 <= it <= 60
 
+pub type MoistureStep = FourPlaces
+  where it == 0.1 or it == 0.25 or it == 0.5 or it == 1, "must be 0.1, 0.25, 0.5 or 1"
+
 // The percentage that a deduction takes. It has enough places to hold points of moisture times the
 // shrink per point exactly, so that only the pounds are rounded.
 pub type Rate = Decimal(8) where 0 <= it <= 100
@@ -47,7 +50,8 @@ pub data Terms {
   handling: Percent,
   pounds_per_bushel: PoundsPerBushel,
   order: Order,
-  pricing: Pricing? = none,  // Without it, a load is settled only in bushels.
+  moisture_step: MoistureStep? = none,  // Without it, moisture is charged as it was read.
+  pricing: Pricing? = none,             // Without it, a load is settled only in bushels.
 }
 
 pub data Load { loaded: ScaleWeight, empty: ScaleWeight, moisture: Moisture, dockage: Percent }
@@ -70,8 +74,18 @@ pub type Settlement {
 // The load's moisture shrink would be more than its whole weight.
 pub data TooWet {}
 
+// The moisture that shrink and drying are worked from.
+pub fn charged_moisture(reading: Moisture, terms: Terms) -> Moisture {
+  step = terms.moisture_step else return reading
+  rounded = Moisture.units(reading.units.round_up(step.units))
+
+  // Grain at or below the standard gets no shrink, so a step can't carry it over.
+  if reading <= terms.standard < rounded { reading } else { rounded }
+}
+
 pub fn points_over_standard(load: Load, terms: Terms) -> Percent {
-  if load.moisture > terms.standard { load.moisture - terms.standard } else { 0 }
+  moisture = charged_moisture(load.moisture, terms)
+  if moisture > terms.standard { moisture - terms.standard } else { 0 }
 }
 
 fn rate_of(deduction: Deduction, load: Load, terms: Terms) -> Rate {
@@ -104,18 +118,25 @@ fn pay_for(bushels: Bushels, points_over: Percent, pricing: Pricing) -> Payment 
   Payment { price, drying_exceeds_price: less_drying < 0, amount: Dollars.units(cents) }
 }
 
+// How far above the standard a load is charged, in ten-thousandths of a point.
+spec fn stated_points(load: Load, terms: Terms) -> Int {
+  if load.moisture <= terms.standard { return 0 }
+  step = terms.moisture_step else return load.moisture.units - terms.standard.units
+  load.moisture.units.ceil_div(step.units) * step.units - terms.standard.units
+}
+
 // The rate that SPEC.md gives each deduction, in hundred-millionths of a percent.
 spec fn stated_rate(deduction: Deduction, load: Load, terms: Terms) -> Int {
   match deduction {
     :dockage => 10_000 * load.dockage.units
-    :moisture => max(load.moisture.units - terms.standard.units, 0) * terms.shrink_per_point.units
+    :moisture => stated_points(load, terms) * terms.shrink_per_point.units
     :handling => 10_000 * terms.handling.units
   }
 }
 
 // A load's price, in hundred-millionths of a dollar.
 spec fn stated_price(pricing: Pricing, load: Load, terms: Terms) -> Int {
-  drying = max(load.moisture.units - terms.standard.units, 0) * pricing.drying_per_point.units
+  drying = stated_points(load, terms) * pricing.drying_per_point.units
   max(10_000 * pricing.price.units - drying, 0)
 }
 

@@ -95,3 +95,34 @@ test "the most bushels at the highest price don't overflow" {
   terms = Terms { ..priced(100, 100), handling: 0, pounds_per_bushel: 0.01 }
   expect settle(heaviest, terms).payment?.amount == 9_999_990_000
 }
+
+test "moisture is rounded up to a multiple of the step" {
+  expect charged_moisture(18.2, corn) == 18.2
+  expect charged_moisture(18.2, Terms { ..corn, moisture_step: 0.1 }) == 18.2
+  expect charged_moisture(18.2, Terms { ..corn, moisture_step: 0.25 }) == 18.25
+  expect charged_moisture(18.2, Terms { ..corn, moisture_step: 0.5 }) == 18.5
+  expect charged_moisture(18.2, Terms { ..corn, moisture_step: 1 }) == 19
+
+  stepped = Terms { ..corn, moisture_step: each(MoistureStep(0.1), 0.25, 0.5, 1) }
+  expect charged_moisture(1, stepped) == 1
+  expect charged_moisture(14.9999, stepped) == 15
+  expect charged_moisture(59.9999, stepped) == 60
+  expect charged_moisture(60, stepped) == 60
+}
+
+test "shrink and drying are worked from the rounded moisture" {
+  terms = priced(4.25, 0.04)
+  expect settle(Load { ..wet_load, moisture: 18.0001 }, Terms { ..terms, moisture_step: 0.5 })
+    == settle(wet_load, terms)
+}
+
+test "a step never carries dry grain over the standard" {
+  terms = Terms { ..priced(4.25, 0.04), standard: 15.5, moisture_step: 1 }
+  expect charged_moisture(14.2, terms) == 15
+  expect charged_moisture(15.5001, terms) == 16
+
+  load = Load { ..wet_load, moisture: each(Moisture(15.0001), 15.2, 15.5) }
+  expect charged_moisture(load.moisture, terms) == load.moisture
+  expect settle(load, terms).steps[1].pounds == 0
+  expect settle(load, terms).payment?.price == 4.25
+}

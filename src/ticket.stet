@@ -85,13 +85,18 @@ fn terms_section(terms: Terms, account: Account?) -> Text {
   }
 
   order = terms.order.map(deduction => deduction.name).join(", ")
-  text + """
+  text += """
     Standard moisture {short(terms.standard)}%, shrink {short(terms.shrink_per_point)}% a point
     Handling loss {short(terms.handling)}%, {short(terms.pounds_per_bushel)} lb a bushel
     Order of deductions: {order}
     Rounded to the nearest pound and 0.01 bushel, with halves going up
 
     """
+  if terms.moisture_step is some(step) {
+    text += "Moisture is rounded up to a multiple of {short(step)}%\n"
+  }
+
+  text
 }
 
 fn step_working(step: Step, load: Load, terms: Terms) -> Text {
@@ -116,7 +121,9 @@ fn payment_working(payment: Payment, bushels: Bushels, load: Load, terms: Terms)
 }
 
 fn settled_lines(load: Load, settlement: Settlement, terms: Terms) -> Text {
-  var text = "  Moisture {short(load.moisture)}%, dockage {short(load.dockage)}%\n"
+  charged = grain.charged_moisture(load.moisture, terms)
+  taken_as = if charged == load.moisture { "" } else { " (taken as {short(charged)}%)" }
+  var text = "  Moisture {short(load.moisture)}%{taken_as}, dockage {short(load.dockage)}%\n"
   add_pounds(edit text, "Loaded", load.loaded)
   add_pounds(edit text, "Empty", load.empty)
   add_pounds(edit text, "Delivered", settlement.delivered)
@@ -214,7 +221,7 @@ fn Ticket.add(edit self, row: Row, terms: Terms) {
   }
 
   settlement = grain.settle(load, terms) catch grain.TooWet {} {
-    return @refuse(row, :too_wet(load.moisture))
+    return @refuse(row, :too_wet(grain.charged_moisture(load.moisture, terms)))
   }
 
   if is_name_for_totals(row.name) { return @refuse(row, :row_of_totals) }
@@ -250,7 +257,8 @@ spec fn line_with(cells: [Text], paid: [Row]) -> Size? {
 spec fn refusal_of(row: Row, original: Size?, terms: Terms) -> Refusal? {
   match row.readings {
     :impossible(reason) => :impossible(reason)
-    :possible(load) if grain.settle(load, terms) fails => :too_wet(load.moisture)
+    :possible(load) if grain.settle(load, terms) fails =>
+      :too_wet(grain.charged_moisture(load.moisture, terms))
     :possible(_) if is_named_as_totals(row.name) => :row_of_totals
     :possible(_) => if original is some(line) { :repeats(line) } else { none }
   }

@@ -182,6 +182,49 @@ test "a cell can't send control codes to the terminal" {
   expect not ticket.text.contains("\u{1b}")
 }
 
+test "a ticket names its step, and shows both figures for moisture that was changed" {
+  lines = """
+    101,80000,26000,18.2,2
+    102,80000,26000,18.5,2
+    103,61240,24180,15.0001,0.8
+    104,61240,24180,13.9,0.8
+    """
+  ticket = ticket_for(lines, Terms { ..corn, moisture_step: 0.5 })
+  expect ticket.text.contains("going up\nMoisture is rounded up to a multiple of 0.5%\n\nLoad 101")
+  expect ticket.text.lines().filter(line => line.starts_with("  Moisture")) == [
+    "  Moisture 18.2% (taken as 18.5%), dockage 2%",
+    "  Moisture shrink        2,593 lb   4.9% of 52,920 (3.5 over x 1.4%)",
+    "  Moisture 18.5%, dockage 2%",
+    "  Moisture shrink        2,593 lb   4.9% of 52,920 (3.5 over x 1.4%)",
+    "  Moisture 15.0001% (taken as 15.5%), dockage 0.8%",
+    "  Moisture shrink          257 lb   0.7% of 36,764 (0.5 over x 1.4%)",
+    "  Moisture 13.9% (taken as 14%), dockage 0.8%",
+    "  Moisture shrink            0 lb   not above the standard",
+    "  Moisture shrink        5,443 lb",
+  ]
+  expect ticket.totals.loads == 4 and ticket.totals.bushels == 3090.25
+}
+
+test "too much shrink goes by the rounded moisture, and the limits by the reading" {
+  terms = Terms {
+    ..corn,
+    standard: 15.5,
+    shrink_per_point: 2.3,
+    handling: 0,
+    order: [:moisture, :dockage, :handling],
+    moisture_step: 1,
+  }
+
+  ticket = ticket_for("1,76000,26000,17.2,1\n2,76000,26000,58.5,1\n3,76000,26000,0.185,1", terms)
+  expect ticket.text.contains("  Moisture 17.2% (taken as 18%), dockage 1%\n")
+  expect ticket.text.contains(" 2,875 lb   5.75% of 50,000 (2.5 over x 2.3%)\n")
+  expect ticket.totals.loads == 1 and ticket.totals.bushels == 833.11
+  expect ticket.refusals == [
+    "Load 2 (line 3): at 59% moisture, shrink would be more than the load",
+    "Load 3 (line 4): moisture \"0.185\" isn't a percentage from 1 to 60, with up to 4 decimals",
+  ]
+}
+
 fn priced(price: Price, drying_per_point: Price) -> Terms {
   Terms { ..corn, pricing: Pricing { price, drying_per_point } }
 }
