@@ -4,7 +4,7 @@ import io
 import system
 import ./crops
 import ./day
-import ./grain { Order, Percent, PoundsPerBushel, Terms }
+import ./grain { MoistureStep, Order, Percent, PoundsPerBushel, Terms }
 import ./loads
 import ./ticket
 
@@ -21,7 +21,8 @@ data Options {
   handling: Percent?,                   // taken off for spills and dust
   pounds_per_bushel: PoundsPerBushel?,  // such as 56 for corn
   order: StatedOrder?,                  // dockage,moisture,handling in the order to take them
-  terms: cli.File?,                     // each crop's terms and price, in place of those five
+  moisture_step: MoistureStep?,         // round moisture up to a multiple of 0.1, 0.25, 0.5 or 1
+  terms: cli.File?,                     // each crop's terms and price, in place of those six
 }
 
 Options is cli.Cli {
@@ -31,6 +32,7 @@ Options is cli.Cli {
   handling as "--handling PERCENT",
   pounds_per_bushel as "--pounds-per-bushel POUNDS",
   order as "--order A,B,C",
+  moisture_step as "--moisture-step POINTS",
   terms as "--terms FILE"
 }
 
@@ -57,23 +59,25 @@ type BadInput { message: Text }
 
 fn missing(option: Str) -> BadInput { BadInput { message: "{option} is needed (see --help)" } }
 
-fn Options.five_terms(self) -> Terms {
+fn Options.ticket_terms(self) -> Terms {
   Terms {
     standard: @standard else fail missing("--standard"),
     shrink_per_point: @shrink else fail missing("--shrink"),
     handling: @handling else fail missing("--handling"),
     pounds_per_bushel: @pounds_per_bushel else fail missing("--pounds-per-bushel"),
     order: @order?.deductions else fail missing("--order"),
+    moisture_step: @moisture_step,
   }
 }
 
-// The name of one of the five options, if any was given.
-fn Options.first_of_five(self) -> Text? {
+// The name of one of the options that --terms replaces, if any was given.
+fn Options.first_ticket_option(self) -> Text? {
   if @standard is not none { return "--standard" }
   if @shrink is not none { return "--shrink" }
   if @handling is not none { return "--handling" }
   if @pounds_per_bushel is not none { return "--pounds-per-bushel" }
   if @order is not none { return "--order" }
+  if @moisture_step is not none { return "--moisture-step" }
   none
 }
 
@@ -101,13 +105,13 @@ fn print(text: Str, refusals: [Text]) -> u8 {
 }
 
 fn print_ticket(options: Options) -> u8 {
-  terms = options.five_terms()
+  terms = options.ticket_terms()
   written = ticket.write(read_loads(options, :one_ticket), terms)
   print(written.text, written.refusals)
 }
 
 fn print_day(options: Options, terms_file: cli.File) -> u8 {
-  if options.first_of_five() is some(option) {
+  if options.first_ticket_option() is some(option) {
     fail BadInput { message: "--terms can't be given with {option} (see --help)" }
   }
 
@@ -131,6 +135,7 @@ spec fn stated_terms(options: Options) -> Terms? {
     handling: try options.handling,
     pounds_per_bushel: try options.pounds_per_bushel,
     order: (try options.order).deductions,
+    moisture_step: options.moisture_step,
   }
 }
 

@@ -76,6 +76,35 @@ test "terms with too many decimals are refused, and never rounded" with scenario
   })
 }
 
+test "--moisture-step rounds moisture up" with scenarios {
+  step = each("0.5", ".50")
+  with_tool(() => {
+    result =
+      run_command("- {corn} --moisture-step {step}", input: "{heading}101,80000,26000,18.2,2")
+    expect result.exit_code == 0 and result.stderr == ""
+    expect result.stdout.contains("Moisture is rounded up to a multiple of 0.5%\n")
+    expect result.stdout.contains("  Moisture 18.2% (taken as 18.5%), dockage 2%\n")
+    expect result.stdout.contains("  Payable bushels       894.20 bu   50,075 / 56\n")
+  })
+}
+
+test "a step has to be one of the four, given once, beside the five options" with scenarios {
+  with_tool(() => {
+    for step in ["0.3", "0", "-0.5", "0.05", "0.2", "0.5001", "0.75", "2"] {
+      expect run_command("loads.csv {corn} --moisture-step {step}")
+        == stopped_with("--moisture-step: must be 0.1, 0.25, 0.5 or 1 (see --help)")
+    }
+
+    expect run_command("loads.csv {corn} --moisture-step 0.50001") == stopped_with(
+      "--moisture-step has to be a number with at most 4 decimal places (see --help)"
+    )
+    expect run_command("loads.csv {corn} --moisture-step 1 --moisture-step 1")
+      == stopped_with("--moisture-step was given twice (see --help)")
+    expect run_command("loads.csv --moisture-step 1")
+      == stopped_with("--standard is needed (see --help)")
+  })
+}
+
 test "a file that can't be read gives no ticket" with scenarios {
   with_tool(() => {
     expect run_command("missing {corn}") == stopped_with("\"missing\": no such file or folder")
@@ -140,7 +169,7 @@ test "a line with no ticket is reported, and the others are still paid" with sce
 
 test "--terms can't be given with another term, twice or as -" with scenarios {
   with_tool(() => {
-    for option in corn.words().list().chunks(2) {
+    for option in "{corn} --moisture-step 0.5".words().list().chunks(2) {
       expect run_command("loads.csv --terms terms.csv {option.join(" ")}")
         == stopped_with("--terms can't be given with {option[0]} (see --help)")
     }
@@ -189,6 +218,14 @@ type Buyer {
   shrink: ShrinkRate,
   handling: AnyPercent,
   per_bushel: BushelWeight,
+  step: Step? = none,
+}
+
+table Step | units: Int {
+  tenth    | 1000
+  quarter  | 2500
+  half     | 5000
+  point    | 10_000
 }
 
 // What can go wrong with a truck's line.
@@ -377,14 +414,32 @@ fn LoadFile.with_repeats(self, repeats: [Repeat]) -> LoadFile {
   LoadFile { ..self, lines }
 }
 
+fn Buyer.step_option(self) -> Text {
+  if @step is some(step) { " --moisture-step {written(step.units)}" } else { "" }
+}
+
+// Counts up in steps until it reaches the reading. Dry grain stays dry.
+fn moisture_by_hand(reading: Int, buyer: Buyer) -> Int {
+  step = buyer.step else return reading
+  var taken = 0
+  while taken < reading { taken += step.units }
+  if taken > buyer.standard and reading <= buyer.standard { reading } else { taken }
+}
+
 fn terms_by_hand(buyer: Buyer, order: Str) -> List<Text> {
-  [
+  var lines: List<Text> = [
     "GRAIN TICKET",
     "Standard moisture {shortened(buyer.standard)}%, shrink {shortened(buyer.shrink)}% a point",
     "Handling loss {shortened(buyer.handling)}%, {shortened(buyer.per_bushel, 2)} lb a bushel",
     "Order of deductions: {order.replace(",", ", ")}",
     "Rounded to the nearest pound and 0.01 bushel, with halves going up",
   ]
+
+  if buyer.step is some(step) {
+    lines.push("Moisture is rounded up to a multiple of {shortened(step.units)}%")
+  }
+
+  lines
 }
 
 // `figures` are the ones from Delivered on, with the bushels in hundredths.
@@ -392,15 +447,17 @@ type WorkedLoad { lines: List<Text>, figures: List<Int> }
 
 // Returns none for a load that has to be refused.
 fn load_by_hand(truck: Truck, buyer: Buyer, order: Str) -> WorkedLoad? {
+  moisture = moisture_by_hand(truck.moisture, buyer)
+  change = if moisture > truck.moisture { " (taken as {shortened(moisture)}%)" } else { "" }
   var lines: List<Text> = [
-    "Moisture {shortened(truck.moisture)}%, dockage {shortened(truck.dockage)}%",
+    "Moisture {shortened(truck.moisture)}%{change}, dockage {shortened(truck.dockage)}%",
     "Loaded {(truck.empty + truck.grain).with_commas()} lb",
     "Empty {truck.empty.with_commas()} lb",
     "Delivered {truck.grain.with_commas()} lb",
   ]
 
   var figures: List<Int> = [truck.grain], left: Int = truck.grain
-  points = max(truck.moisture - buyer.standard, 0)
+  points = max(moisture - buyer.standard, 0)
   for word in order.split(',') {
     rate = match word {
       "dockage" => truck.dockage * 10_000
@@ -467,7 +524,8 @@ type Verdict = paid(WorkedLoad) | refused(reason: Text)
 
 fn verdict_by_hand(truck: Truck, buyer: Buyer, order: Str) -> Verdict {
   if load_by_hand(truck, buyer, order) is some(worked) { return :paid(worked) }
-  :refused("at {shortened(truck.moisture)}% moisture, shrink would be more than the load")
+  moisture = moisture_by_hand(truck.moisture, buyer)
+  :refused("at {shortened(moisture)}% moisture, shrink would be more than the load")
 }
 
 // Returns a line's title and what becomes of it, or none if it gets no place on the ticket.
@@ -497,7 +555,7 @@ fn unless_repeated(verdict: Verdict, file: LoadFile, at: Int) -> Verdict {
 fn expect_ticket_to_check_out(file: LoadFile, buyer: Buyer, order: Str) {
   arguments = "- --standard {written(buyer.standard)} --shrink {written(buyer.shrink)} "
     + "--handling {written(buyer.handling)} --pounds-per-bushel {written(buyer.per_bushel, 2)} "
-    + "--order {order}"
+    + "--order {order}{buyer.step_option()}"
   result = run_command(arguments, input: file.text())
   sections = result.stdout.split_text("\n\n").list()
   expect sections.size == file.lines.count(line => line is not :blank(_)) + 2
@@ -559,6 +617,27 @@ test "each kind of slip is refused, and the loads around it are paid" with scena
   }
 
   with_tool(() => for order in orders { expect_ticket_to_check_out(file, buyer, order) })
+}
+
+// Generated readings seldom fall beside a multiple, the standard, or the most shrink there can be.
+test "each step is right at its edges" with scenarios {
+  buyer = Buyer {
+    standard: each(AnyPercent(150_000), 155_000, 155_500),
+    shrink: 23_000,
+    handling: 5007,
+    per_bushel: 5601,
+    step: each(Step.all),
+  }
+
+  var lines = List<Line>()
+  for edge in [10_001, 150_000, 155_000, 155_500, 160_000, 580_000, 585_000, 590_000, 599_999] {
+    for moisture in edge - 1..=edge + 1 {
+      lines.push(:load(:ann, Truck { empty: 26_000, grain: 54_000, moisture, dockage: 21_234 }))
+    }
+  }
+
+  file = LoadFile { above_heading: [], lines, has_crlf: false, ends_line: true }
+  with_tool(() => expect_ticket_to_check_out(file, buyer, orders[0]))
 }
 
 // The rest checks a whole day. Apart from its money, each ticket has to be what the five options
