@@ -1,6 +1,8 @@
 // Reads the file of terms: a CSV file with a heading line, and then a crop on each line.
 import printf
-import ./grain { FourPlaces, Order, Percent, PoundsPerBushel, Price, Pricing, Terms, TwoPlaces }
+import ./grain {
+  FourPlaces, MoistureStep, Order, Percent, PoundsPerBushel, Price, Pricing, Terms, TwoPlaces,
+}
 import ./sheet { BadFile, BadLine, find_column, is_headed, percent_in, split_cells }
 
 pub data Crop { line: Size, name: Text, terms: Terms }
@@ -20,6 +22,7 @@ type Columns {
   order: Size,
   price: Size,
   drying: Size,
+  moisture_step: Size?,
 }
   claim every at in [
     @crop,
@@ -33,6 +36,12 @@ type Columns {
   ] {
     at < @count
   }
+  claim if @moisture_step is some(at) { at < @count }
+
+fn find_optional_column(headings: [Text], wanted: Str) -> Size? {
+  if not headings.any(heading => heading.equals_no_case_ascii(wanted)) { return none }
+  find_column(headings, wanted)
+}
 
 fn read_columns(line: Str) -> Columns {
   // No term is taken from another's column.
@@ -49,6 +58,16 @@ fn read_columns(line: Str) -> Columns {
       and is_headed(cells, result.drying, "drying")
   }
 
+  // A column of steps is never overlooked.
+  claim if succeeds {
+    cells = split_cells(line)
+    if result.moisture_step is some(at) {
+      is_headed(cells, at, "moisture-step")
+    } else {
+      every cell in cells { not cell.equals_no_case_ascii("moisture-step") }
+    }
+  }
+
   headings = split_cells(line)
   Columns {
     count: headings.size,
@@ -60,6 +79,7 @@ fn read_columns(line: Str) -> Columns {
     order: find_column(headings, "order"),
     price: find_column(headings, "price"),
     drying: find_column(headings, "drying"),
+    moisture_step: find_optional_column(headings, "moisture-step"),
   }
 }
 
@@ -83,6 +103,16 @@ fn read_order(cell: Str) -> Order {
   }
 }
 
+fn read_moisture_step(cells: [Text], columns: Columns) -> MoistureStep? {
+  cell = cells[try columns.moisture_step]
+  if cell.is_empty() { return none }
+  if sheet.parse_percent(cell) is some(number) and MoistureStep.of(number) is some(step) {
+    return step
+  }
+
+  fail BadLine { reason: "moisture-step \"{cell}\" isn't 0.1, 0.25, 0.5 or 1" }
+}
+
 fn read_price(cell: Str, what: Str) -> Price {
   if FourPlaces.read(cell.trim_prefix("$")) is some(number) and Price.of(number) is some(price) {
     return price
@@ -93,6 +123,14 @@ fn read_price(cell: Str, what: Str) -> Price {
 
 spec fn dollars_in(cell: Text) -> FourPlaces? { FourPlaces.read(cell.trim_prefix("$")) }
 
+spec fn is_step_as_written(step: MoistureStep?, cells: [Text], columns: Columns) -> Bool {
+  if columns.moisture_step is some(at) and cells.get(at) is some(cell) and cell.size > 0 {
+    step is some(points) and percent_in(cell) == points
+  } else {
+    step is none
+  }
+}
+
 spec fn is_as_written(crop: Crop, cells: [Text], columns: Columns) -> Bool {
   cells.size == columns.count
     and cells[columns.crop] == crop.name
@@ -100,6 +138,7 @@ spec fn is_as_written(crop: Crop, cells: [Text], columns: Columns) -> Bool {
     and percent_in(cells[columns.shrink]) == crop.terms.shrink_per_point
     and percent_in(cells[columns.handling]) == crop.terms.handling
     and TwoPlaces.read(cells[columns.pounds_per_bushel]) == crop.terms.pounds_per_bushel
+    and is_step_as_written(crop.terms.moisture_step, cells, columns)
     and crop.terms.pricing is some(pricing)
     and dollars_in(cells[columns.price]) == pricing.price
     and dollars_in(cells[columns.drying]) == pricing.drying_per_point
@@ -121,6 +160,7 @@ fn read_crop(line: Size, text: Str, columns: Columns) -> Crop {
     handling: read_percent(cells[columns.handling], "handling"),
     pounds_per_bushel: read_pounds_per_bushel(cells[columns.pounds_per_bushel]),
     order: read_order(cells[columns.order]),
+    moisture_step: read_moisture_step(cells, columns),
     pricing: Pricing {
       price: read_price(cells[columns.price], "price"),
       drying_per_point: read_price(cells[columns.drying], "drying"),

@@ -58,6 +58,30 @@ test "the order follows its option's rule" {
   }
 }
 
+fn step_of(cell: Str) -> MoistureStep? {
+  read("Moisture-Step,{heading}\"{cell}\",{corn}").by_name["corn"].terms.moisture_step
+}
+
+test "a crop has a step only if its cell has one" {
+  expect read(heading + corn).by_name["corn"].terms.moisture_step is none
+  expect step_of("") is none and step_of(" ") is none
+  expect step_of("0.10") == 0.1 and step_of(".25") == 0.25
+  expect step_of("0.5%") == 0.5 and step_of("1") == 1
+}
+
+test "any other step is a bad line" {
+  cell = each("0", "0.3", "0.75", "2", "-0.5", "0.50001", "0,5", "%", "half")
+  expect step_of(cell) fails BadFile {
+    reason: "line 2: moisture-step \"{cell}\" isn't 0.1, 0.25, 0.5 or 1",
+  }
+}
+
+test "there's one column of steps at most" {
+  expect read("moisture-step,MOISTURE-STEP,{heading}") fails BadFile {
+    reason: "line 1: more than one column is headed moisture-step",
+  }
+}
+
 test "one bad line spoils the file" {
   (line, reason) = each(
     (corn.replace("corn", " "), "the crop has no name"),

@@ -412,6 +412,40 @@ test "half a cent goes up, and drying stops at a price of 0" {
     """
 }
 
+test "each crop has its own moisture step, or none" {
+  file = """
+    load,farmer,crop,loaded,empty,moisture,dockage
+    101,Hill Farm,corn,80000,26000,18.1,2
+    102,Hill Farm,soybeans,80000,26000,14.2,1
+    103,Hill Farm,wheat,70000,25000,14.43,1
+    """
+  terms_file = """
+    crop,standard,shrink,handling,pounds-per-bushel,order,price,drying,Moisture-Step
+    corn,15,1.4,0.5,56,"dockage,moisture,handling",4.25,0.04,0.25
+    soybeans,13,1.5,0,60,"moisture,dockage,handling",10.1,0.055,
+    wheat,13.5,1.2,0.25,60,"dockage,handling,moisture",6,0.05,0.10
+    """
+  day = day_for(file, terms_file)
+  expect day.refusals.is_empty()
+  expect day.text.lines().filter(line => line.contains("Moisture ") or line.contains(" x $")) == [
+    "Moisture is rounded up to a multiple of 0.25%",
+    "  Moisture 18.1% (taken as 18.25%), dockage 2%",
+    "  Moisture shrink        2,408 lb   4.55% of 52,920 (3.25 over x 1.4%)",
+    "  Amount due         $3,697.62      897.48 x $4.12 ($4.25 less 3.25 over x $0.04)",
+    "  Moisture shrink        2,408 lb",
+    "  Moisture 14.2%, dockage 1%",
+    "  Moisture shrink          972 lb   1.8% of 54,000 (1.2 over x 1.5%)",
+    "  Amount due         $8,779.45      874.97 x $10.034 ($10.10 less 1.2 over x $0.055)",
+    "  Moisture shrink          972 lb",
+    "Moisture is rounded up to a multiple of 0.1%",
+    "  Moisture 14.43% (taken as 14.5%), dockage 1%",
+    "  Moisture shrink          533 lb   1.2% of 44,439 (1 over x 1.2%)",
+    "  Amount due         $4,354.03      731.77 x $5.95 ($6.00 less 1 over x $0.05)",
+    "  Moisture shrink          533 lb",
+  ]
+  expect day.text.ends_with("Total of 3 loads\n  Amount due        $16,831.10\n")
+}
+
 const heading = "load,farmer,crop,loaded,empty,moisture,dockage\n"
 
 test "a day with no lines has only its summary" {

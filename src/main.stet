@@ -13,7 +13,8 @@ import ./ticket
 //
 // Give either all five options from --standard to --order, or --terms. That settles a day in
 // dollars, and FILE then needs the headings farmer and crop too. The terms are a CSV file with the
-// headings crop, standard, shrink, handling, pounds-per-bushel, order, price and drying.
+// headings crop, standard, shrink, handling, pounds-per-bushel, order, price and drying, and may
+// have moisture-step too.
 data Options {
   file: cli.FileOrDash,                 // the truckloads, or - for standard input
   standard: Percent?,                   // the buyer's standard moisture

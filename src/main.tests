@@ -196,6 +196,18 @@ test "bad terms give no output, even if no load has their crop" with scenarios {
   })
 }
 
+test "a bad step gives no output, even if no load has its crop" with scenarios {
+  terms_file = """
+    crop,standard,shrink,handling,pounds-per-bushel,order,price,drying,moisture-step
+    corn,15,1.4,0.5,56,"dockage,moisture,handling",4.25,0.04,0.5
+    oats,14,1.2,0,32,"dockage,moisture,handling",3.5,0.03,0
+    """
+  with_tool(() => {
+    expect run_day(day_file, terms_file)
+      == stopped_with("terms.csv: line 3: moisture-step \"0\" isn't 0.1, 0.25, 0.5 or 1")
+  })
+}
+
 test "a day's file with no column of farmers gives no output" with scenarios {
   with_tool(() => {
     expect run_day("load,crop,loaded,empty,moisture,dockage\n101,corn,80000,26000,18.5,2\n")
@@ -680,10 +692,11 @@ fn Offer.five_terms(self) -> List<Text> {
 }
 
 fn terms_text(offers: [Offer; 2]) -> Text {
-  var text = "crop,price,drying,standard,shrink,handling,pounds-per-bushel,order\n"
+  var text = "crop,moisture-step,price,drying,standard,shrink,handling,pounds-per-bushel,order\n"
   for at, offer in offers {
     terms = offer.five_terms().map(term => "\"{term}\"").join(",")
-    text += "{crop_names[at]},{written(offer.price)},{written(offer.drying)},{terms}\n"
+    step = offer.buyer.step.map(points => written(points.units)) else ""
+    text += "{crop_names[at]},{step},{written(offer.price)},{written(offer.drying)},{terms}\n"
   }
 
   text
@@ -742,8 +755,8 @@ fn printed_bushels(section: Str) -> Int? {
 }
 
 // Returns a load's cents, and the line that shows them.
-fn amount_by_hand(bushels: Int, moisture: Int, offer: Offer) -> (Int, Text) {
-  points = max(moisture - offer.buyer.standard, 0)
+fn amount_by_hand(bushels: Int, reading: Int, offer: Offer) -> (Int, Text) {
+  points = max(moisture_by_hand(reading, offer.buyer) - offer.buyer.standard, 0)
   is_all_taken = points * offer.drying > offer.price * 10_000
   price = if is_all_taken { 0 } else { offer.price * 10_000 - points * offer.drying }
   cents = Int((i128(bushels) * price + 50_000_000) / 100_000_000)
@@ -767,7 +780,7 @@ fn WorkedDay.add_ticket(edit self, entries: [Entry], farmer: Farmer, crop: Int, 
 
   terms = offer.five_terms()
   arguments = "- --standard {terms[0]} --shrink {terms[1]} --handling {terms[2]} "
-    + "--pounds-per-bushel {terms[3]} --order {terms[4]}"
+    + "--pounds-per-bushel {terms[3]} --order {terms[4]}{offer.buyer.step_option()}"
   spelled_alike = entries.map(entry => if entry.is_on(farmer, crop) {
     Entry { ..own[0], line: entry.line }
   } else {
@@ -869,7 +882,12 @@ test "each kind of line is placed for each farmer and crop" with scenarios {
   buyer = Buyer { standard: 150_001, shrink: 24_003, handling: 5007, per_bushel: 5601 }
   offers = [
     Offer { buyer, order: 0, price: 42_501, drying: 403 },
-    Offer { buyer: Buyer { ..buyer, shrink: 10_000 }, order: 5, price: 101_000, drying: 5500 },
+    Offer {
+      buyer: Buyer { ..buyer, shrink: 10_000, step: :half },
+      order: 5,
+      price: 101_000,
+      drying: 5500,
+    },
   ]
 
   truck = Truck { empty: 26_000, grain: 64_000, moisture: 185_432, dockage: 21_234 }
