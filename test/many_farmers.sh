@@ -33,3 +33,13 @@ check_day() (
 
 check_day 1 3 3
 check_day 200000 50000 200000
+
+# A step takes 18.2 as 18.5, and each load is entered again in capitals, so the amount is the same.
+sed '1s/$/,moisture-step/; 2,$s/$/,0.5/' terms.csv > stepped.csv
+{ cat loads.csv; tail -n +2 loads.csv | tr a-z A-Z; } | sed 's/,18\.5,/,18.2,/' > twice.csv
+code=0
+(ulimit -t 30; "$PROGRAM" twice.csv --terms stepped.csv > day 2> refusals) || code=$?
+[ "$code" = 1 ] || { echo "expected exit code 1, but got $code"; exit 1; }
+
+sed '1s/$/, leaving out 200,000 REFUSED/' expected > expected_twice
+tail -n 2 day | diff expected_twice -
