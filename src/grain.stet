@@ -76,6 +76,21 @@ pub data TooWet {}
 
 // The moisture that shrink and drying are worked from.
 pub fn charged_moisture(reading: Moisture, terms: Terms) -> Moisture {
+  claim never panics
+
+  // It's never below the reading, and is less than one step above it.
+  claim if terms.moisture_step is some(size) {
+    reading.units <= result.units < reading.units + size.units
+  } else {
+    result == reading
+  }
+
+  // It's a multiple of the step, unless the next one would make dry grain wet.
+  claim if terms.moisture_step is some(size) {
+    next = reading.units.ceil_div(size.units) * size.units
+    result.units == if reading.units <= terms.standard.units < next { reading.units } else { next }
+  }
+
   step = terms.moisture_step else return reading
   rounded = Moisture.units(reading.units.round_up(step.units))
 
@@ -229,6 +244,24 @@ pub proof fn a_price_changes_no_weight(load: Load, terms: Terms) {
   }
 }
 
+// A step is the same as retyping the reading: nothing else is worked from another figure.
+pub proof fn a_step_changes_only_the_moisture(load: Load, terms: Terms) {
+  spec retyped = Load { ..load, moisture: charged_moisture(load.moisture, terms) }
+  spec no_step = Terms { ..terms, moisture_step: none }
+
+  claim (settle(load, terms) succeeds) == (settle(retyped, no_step) succeeds)
+  claim if settle(load, terms) returns stepped { settle(retyped, no_step) == stepped }
+}
+
+pub proof fn a_multiple_is_paid_as_with_no_step(load: Load, terms: Terms) {
+  require terms.moisture_step is some(step) and load.moisture.units % step.units == 0
+
+  spec no_step = Terms { ..terms, moisture_step: none }
+
+  claim (settle(load, terms) succeeds) == (settle(load, no_step) succeeds)
+  claim if settle(load, terms) returns stepped { settle(load, no_step) == stepped }
+}
+
 // Rounding can't turn less grain, more water or more chaff into more bushels or more dollars.
 pub proof fn a_worse_load_never_pays_more(better: Load, worse: Load, terms: Terms) {
   require worse.loaded - worse.empty <= better.loaded - better.empty
@@ -244,6 +277,7 @@ pub proof fn a_worse_load_never_pays_more(better: Load, worse: Load, terms: Term
     cents_due(settle(worse, terms)) <= cents_due(settle(better, terms))
   }
 
+  wetter_grain_is_charged_no_less(better, worse, terms)
   if settle(worse, terms) succeeds {
     more = settle(better, terms).steps
     less = settle(worse, terms).steps
@@ -251,6 +285,12 @@ pub proof fn a_worse_load_never_pays_more(better: Load, worse: Load, terms: Term
     worse_step_leaves_no_more(more[1], less[1])
     worse_step_leaves_no_more(more[2], less[2])
   }
+}
+
+proof fn wetter_grain_is_charged_no_less(better: Load, worse: Load, terms: Terms) {
+  require worse.moisture >= better.moisture
+
+  claim 0 <= stated_points(better, terms) <= stated_points(worse, terms)
 }
 
 proof fn worse_step_leaves_no_more(better: Step, worse: Step) {
