@@ -231,6 +231,24 @@ fn read_row(line: Size, text: Str, columns: Columns) -> Row {
   Row { line, name, cells: fold_account_case(cells, columns), readings: :possible(load), account }
 }
 
+// Two loads are taken for repeats exactly when they differ in nothing but the case of a day's
+// farmer and crop.
+pub proof fn only_the_case_of_an_account_is_ignored(
+  one: Str,
+  other: Str,
+  heading: Str,
+  scope: Scope,
+) {
+  claim if read_columns(heading, scope) returns columns
+      and read_row(1, one, columns).readings is :possible(_)
+      and read_row(2, other, columns).readings is :possible(_) {
+    a = split_cells(one)
+    b = split_cells(other)
+    (read_row(1, one, columns).cells == read_row(2, other, columns).cells)
+      == every at in 0..columns.count { as_compared(a, at, columns) == as_compared(b, at, columns) }
+  }
+}
+
 // Whether a line names three of the columns. It isn't split as CSV, since a heading may be
 // stuck to the last line of a file that had no line ending.
 fn is_like_a_heading(line: Str, scope: Scope) -> Bool {

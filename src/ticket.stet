@@ -406,7 +406,8 @@ pub proof fn every_load_is_paid(rows: [Row], terms: Terms) {
   if rows.size > 0 { every_load_is_paid(rows[..rows.size - 1], terms) }
 }
 
-// The same rows are paid with a repeat as without it, whether or not its original was paid.
+// The same rows are paid with a repeat as without it, whether or not its original was paid. It
+// may spell its farmer and crop another way.
 pub proof fn a_repeat_changes_nothing(
   above: [Row],
   original: Row,
@@ -414,7 +415,8 @@ pub proof fn a_repeat_changes_nothing(
   below: [Row],
   terms: Terms,
 ) {
-  require above.has(original), repeat == Row { ..original, line: repeat.line }
+  require above.has(original),
+    repeat == Row { ..original, line: repeat.line, account: repeat.account }
 
   claim paid_rows(above + [repeat] + below, terms) == paid_rows(above + below, terms)
 
