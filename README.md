@@ -37,13 +37,22 @@ The ticket begins with the terms and ends with totals. Between them, each load l
 Each deduction is rounded to the nearest pound before it's subtracted, and bushels to the nearest
 hundredth. Halves go up.
 
+If the buyer charges moisture in steps, add `--moisture-step` with 0.1, 0.25, 0.5 or 1. Each reading
+is then rounded up to a multiple of the step, and shrink and drying are worked from that figure. The
+ticket's terms name the step, and a load whose moisture was changed shows both figures:
+
+      Moisture 18.2% (taken as 18.5%), dockage 2%
+
+A step never carries dry grain over the standard. With a standard of 15.5 and a step of 1, a reading
+of 15.2 stays 15.2 and has no shrink or drying, while 15.6 is taken as 16.
+
 A load with an impossible reading is marked REFUSED, with the reason, and left out of the totals.
 The other loads are still paid. These are impossible:
 
 - a weight that isn't whole pounds from 1 to 1,000,000, or a loaded weight not above the empty one
-- moisture that's missing, or outside 1 to 60, such as a spreadsheet's 0.185 for 18.5%
+- moisture that's missing, or outside 1 to 60 as written, such as a spreadsheet's 0.185 for 18.5%
 - dockage that's missing, or outside 0 to 100
-- moisture so high that the shrink would be more than 100%
+- moisture so high, after any step, that the shrink would be more than 100%
 
 Nothing checks that a possible reading is true. Moisture of 1.85 that was meant as 18.5 is paid as
 dry grain, and dockage of 0.02 that was meant as 2% is taken as 0.02%.
@@ -75,7 +84,8 @@ no ticket, and 3 if the ticket couldn't be written. It's 141 if a pipe was close
 
 ## Settling a day
 
-Give `--terms FILE` in place of the five options. It can't be given with any of them, or as `-`.
+Give `--terms FILE` in place of the five options. It can't be given with any of them, with
+`--moisture-step`, or as `-`.
 
     tmp/main examples/day.csv --terms examples/terms.csv
 
@@ -86,9 +96,11 @@ or repeated crop, means no output and exit code 2, even if no load has that crop
     crop,standard,shrink,handling,pounds-per-bushel,order,price,drying
     corn,15,1.4,0.5,56,"dockage,moisture,handling",4.25,0.04
 
+The terms may also have one `moisture-step` column. A crop whose cell is empty has no step.
+
 The loads' file then needs `farmer` and `crop` columns too. They match whatever the case of A to Z,
-but any other difference, such as `Hill Farms` for `Hill Farm`, makes another farmer. A repeat still
-needs the same text, so a load that's entered again under `HILL FARM` is paid twice.
+but any other difference, such as `Hill Farms` for `Hill Farm`, makes another farmer. So a load
+that's entered again under `HILL FARM` is refused as a repeat. Its other cells need the same text.
 
 Each farmer gets a ticket for each of their crops, even if all its lines are refused. Farmers are
 ordered and spelled by their first line that's on a ticket, and crops as in the terms. Each paid
@@ -117,7 +129,11 @@ For every load and all terms that the program accepts (src/grain.stet):
 - Each deduction is taken once, in the stated order, and is its percentage of what the one before
   left, to the nearest pound. Bushels are the payable weight over the pounds per bushel, to the
   nearest hundredth.
-- Grain at or below the standard has no shrink, and is paid the same however dry it is.
+- Grain whose reading is at or below the standard has no shrink, with or without a step, and is paid
+  the same however dry it is.
+- With a step, the moisture that's charged is never below the reading, and is less than one step
+  above it. It's a multiple of the step, unless that would carry dry grain over the standard. The
+  load is paid just as that figure would be with no step, and so is a reading that's a multiple.
 - Other things being equal, a lighter, wetter or dirtier load is never paid more, in bushels or in
   dollars.
 - A load's price is its crop's less drying, exactly, or 0 if that's less. Its amount is its bushels
@@ -135,6 +151,8 @@ For every file of loads (src/loads.stet):
   and has possible weights, moisture from 1 to 60 and dockage from 0 to 100. The load then has the
   numbers under those headings, unrounded.
 - With `--terms`, a line that has a cell for each heading has the farmer and crop under theirs.
+- Two loads count as having the same cells exactly when each cell has the same text, apart from the
+  case of A to Z in the farmer and crop with `--terms`.
 
 These start from a line's cells. Splitting a line into cells and finding a later heading are only
 tested.
@@ -156,7 +174,8 @@ For every ticket (src/ticket.stet):
 For every file of terms (src/crops.stet), again starting from a line's cells:
 
 - If it's accepted, each line after the heading that isn't blank gives a crop, with the name and the
-  numbers under its headings, unrounded. No two have the same name. Reading it never crashes.
+  numbers under its headings, unrounded. It has a step exactly when it has a `moisture-step` cell
+  that isn't empty. No two have the same name. Reading it never crashes.
 
 For every day (src/batches.stet, src/day.stet and src/summary.stet):
 
@@ -185,18 +204,20 @@ million loads, or with `--terms`, over 9 million that are each worth the most po
 
 - Splitting a line into cells, with its quotes and spaces, and finding a later heading.
 - That a copy of a line that's put above it leaves the totals as they were.
-- The layout: the terms, each load's figures and working, the totals, and the wording of refusals.
+- The layout: the terms and their step, each load's figures and working, the totals, and the wording
+  of refusals.
 - The order and spelling of farmers and crops, the titles and reasons under `NOT ON ANY TICKET`, and
   the summary's layout, bushels and counts of loads.
-- That good terms are accepted, and reading a crop's order of deductions.
+- That good terms are accepted, which four steps are allowed, and reading a crop's order of deductions.
 - Parsing the options, opening the right file, and giving a ticket whenever both are good.
 - Repeating refusals on standard error, exit codes 2 and 3, and noticing that output was lost.
 
-One test generates terms and files, with percentages of 4 decimals, and with impossible, malformed,
-repeated and blank lines and rows of totals among the loads. It runs each in all six orders, and
-compares every word of the ticket and of standard error with separately written arithmetic
+One test generates terms and files, with any step, percentages of 4 decimals, and impossible,
+malformed, repeated and blank lines and rows of totals among the loads. It runs each in all six
+orders, and compares every word of the ticket and of standard error with separate arithmetic
 (src/main.tests). Others generate files with their columns in any order, quoted or not, and join
 them (src/loads.tests), or repeat lines with other quotes and spaces (src/ticket.tests). Another
-generates whole days, compares each ticket with what the five options print, and works out the money
+generates whole days, compares each ticket with what the options print, and works out the money
 separately (src/main.tests). The scripts in test/ run the built program on 200,000 loads, on those
-entered twice, on 200,000 farmers, and on a full disk.
+entered twice, on 200,000 farmers, on those entered again in capitals with a step, and on a full
+disk.
