@@ -208,7 +208,8 @@ million loads, or with `--terms`, over 9 million that are each worth the most po
   of refusals.
 - The order and spelling of farmers and crops, the titles and reasons under `NOT ON ANY TICKET`, and
   the summary's layout, bushels and counts of loads.
-- That good terms are accepted, which four steps are allowed, and reading a crop's order of deductions.
+- That good terms are accepted, which four steps are allowed, and reading a crop's order of
+  deductions.
 - Parsing the options, opening the right file, and giving a ticket whenever both are good.
 - Repeating refusals on standard error, exit codes 2 and 3, and noticing that output was lost.
 
