@@ -122,6 +122,9 @@ and 550 MB of memory.
 
 ## What's proved
 
+The proofs begin after a line has been split into cells, and end at the figures that are handed to
+the layout. Splitting lines and writing the figures out are only tested.
+
 For every load and all terms that the program accepts (src/grain.stet):
 
 - The three deductions and the payable weight add up to exactly the loaded weight less the empty
@@ -132,30 +135,30 @@ For every load and all terms that the program accepts (src/grain.stet):
 - Grain whose reading is at or below the standard has no shrink, with or without a step, and is paid
   the same however dry it is.
 - With a step, the moisture that's charged is never below the reading, and is less than one step
-  above it. It's a multiple of the step, unless that would carry dry grain over the standard. The
-  load is paid just as that figure would be with no step, and so is a reading that's a multiple.
+  above it. It's a multiple of the step, unless that would carry dry grain over the standard.
+- With a step, a load is paid as if the charged moisture had been its reading. A reading that's
+  already a multiple is paid just as it would be with no step.
 - Other things being equal, a lighter, wetter or dirtier load is never paid more, in bushels or in
   dollars.
-- A load's price is its crop's less drying, exactly, or 0 if that's less. Its amount is its bushels
-  times that price, to the nearest cent. Having a price changes none of its pounds or bushels.
+- A load's price is exactly its crop's price less drying, but never below 0. Its amount is its
+  bushels times that price, to the nearest cent. The price changes none of its pounds or bushels.
 - The arithmetic of a load never crashes, and refuses it exactly when shrink would be over 100%.
 
 For every file of loads (src/loads.stet):
 
 - The heading is the first line that isn't blank. The file is accepted exactly when it's UTF-8, the
   heading names each of the five columns once (seven with `--terms`), and no later heading with
-  other columns is found. A possible load is never mistaken for one. Reading a file never crashes.
-- Each later line that isn't blank is read once, in order, and keeps its line number. A blank line
-  has only commas, spaces and tabs.
+  other columns is found. Reading a file never crashes.
+- A possible load is never mistaken for a later heading. Finding such a heading is only tested, and
+  one that has fewer than three of the usual names isn't found.
+- Each line below the first heading that isn't blank is read once, in order, and keeps its line
+  number. A blank line has only commas, spaces and tabs.
 - A line is taken as a load exactly when it can be split into a cell for each heading, has a name,
   and has possible weights, moisture from 1 to 60 and dockage from 0 to 100. The load then has the
   numbers under those headings, unrounded.
 - With `--terms`, a line that has a cell for each heading has the farmer and crop under theirs.
-- Two loads count as having the same cells exactly when each cell has the same text, apart from the
-  case of A to Z in the farmer and crop with `--terms`.
-
-These start from a line's cells. Splitting a line into cells and finding a later heading are only
-tested.
+- Two loads "have the same cells", below, exactly when each cell has the same text. With `--terms`,
+  the case of A to Z in the farmer and crop is ignored.
 
 For every ticket (src/ticket.stet):
 
@@ -163,30 +166,31 @@ For every ticket (src/ticket.stet):
   paid there by the arithmetic above, or else refused, and never both. It's refused exactly when it
   wasn't taken as a load, its shrink would be over 100%, it has one of the four names for totals, or
   an earlier paid line has the same cells. The first of those that applies is the reason.
-- No two paid lines have the same cells, and none has one of those names or moisture outside 1 to
+- No two paid lines have the same cells, and none is named as totals or has moisture outside 1 to
   60. A load with no other fault is either paid, or has the same cells as one that is.
 - A repeat of an earlier line never changes which lines are paid.
-- The loads paid and the loads refused add up to the number of those lines.
+- The loads paid and the loads refused add up to the number of lines that were read.
 - Each total, including the bushels and the amount, is the sum of that figure over the paid loads.
 - The total deductions and total payable weight add up to the total delivered, and the total payable
   weight is never more than the loads weighed.
 
-For every file of terms (src/crops.stet), again starting from a line's cells:
+For every file of terms (src/crops.stet):
 
-- If it's accepted, each line after the heading that isn't blank gives a crop, with the name and the
-  numbers under its headings, unrounded. It has a step exactly when it has a `moisture-step` cell
-  that isn't empty. No two have the same name. Reading it never crashes.
+- If the file is accepted, each line after the heading that isn't blank gives a crop, with the name
+  and the numbers under its headings, unrounded. No two crops have the same name.
+- A crop has a step exactly when it has a `moisture-step` cell that isn't empty.
+- Reading the file never crashes.
 
 For every day (src/batches.stet, src/day.stet and src/summary.stet):
 
 - A line is on exactly one ticket if it has a farmer who isn't named as totals, and a crop that has
   terms. Otherwise it's on none, and there are as many refusals after the tickets as such lines.
-- A ticket has all the lines of its farmer and crop, in order, and no others. It's the ticket above,
-  on that crop's terms, and it's printed once.
+- A ticket has all the lines of one farmer and crop, in order, and no others. It's worked out as
+  above, on that crop's terms, and it's printed once. That the right farmer and crop are named at
+  its top is only tested.
 - The day's amount is the sum over its farmers, over its crops and over its paid loads. Each
-  farmer's and each crop's amount is the sum over their own paid loads.
-
-These stop at the figures that are handed to the layout. Writing them out is only tested.
+  farmer's and each crop's amount is the sum over their own paid loads. That a farmer who's `Ann`
+  for one crop and `ANN` for another gets one amount in the summary, and not two, is only tested.
 
 For the command (src/main.stet): if it was asked for a ticket and ends with 0 or 1, it has printed
 just that ticket, for the bytes that it read and the options as they were parsed. With `--terms`,
@@ -206,8 +210,9 @@ million loads, or with `--terms`, over 9 million that are each worth the most po
 - That a copy of a line that's put above it leaves the totals as they were.
 - The layout: the terms and their step, each load's figures and working, the totals, and the wording
   of refusals.
-- The order and spelling of farmers and crops, the titles and reasons under `NOT ON ANY TICKET`, and
-  the summary's layout, bushels and counts of loads.
+- The names at the top of each ticket, and the order and spelling of farmers and crops.
+- The titles and reasons under `NOT ON ANY TICKET`, and the summary's layout, bushels and counts of
+  loads.
 - That good terms are accepted, which four steps are allowed, and reading a crop's order of
   deductions.
 - Parsing the options, opening the right file, and giving a ticket whenever both are good.
