@@ -121,6 +121,22 @@ test "two files that were joined give no ticket if their columns differ" with sc
   })
 }
 
+test "spaces outside its quotes don't hide a later heading" with scenarios {
+  other_file = """
+    "load", "loaded", "empty", "dockage", "moisture"
+    2, 80000, 26000, 2, 18.5
+    """
+  other_day = """
+    "farmer", "load", "crop", "loaded", "empty", "moisture", "dockage"
+    Bob, 2, corn, 80000, 26000, 18.5, 2
+    """
+  stopped = stopped_with("line 3: this heading can't be split: an unquoted cell contains a quote")
+  with_tool(() => {
+    expect run_command("- {corn}", input: "{heading}{wet_load}{other_file}") == stopped
+    expect run_day(day_file + other_day) == stopped
+  })
+}
+
 test "a reader that goes away ends the tool with 141" with scenarios {
   with_tool(() => {
     process = start_command("loads.csv {corn}")
