@@ -248,3 +248,59 @@ test "joining files never changes a load's readings" (files: [Export; 2], layout
     }
   }
 }
+
+// What a program may put on either side of a name, whether or not the result is good CSV.
+table Padding  | text: Str {
+  space        | " "
+  tab          | "\t"
+  no_break     | "\u{a0}"
+  wide_space   | "\u{3000}"
+  mark         | "\u{feff}"
+  quote        | "\""
+  single_quote | "'"
+  open_curly   | "\u{201c}"
+  close_curly  | "\u{201d}"
+  open_single  | "\u{2018}"
+  close_single | "\u{2019}"
+}
+
+type Padded { before: List<Padding>, after: List<Padding> }
+
+fn Padded.around(self, name: Str) -> Text {
+  @before.map(padding => padding.text).join("")
+    + name
+    + @after.map(padding => padding.text).join("")
+}
+
+// Each way to keep just three of these names, and change the others.
+fn with_three_kept(first_heading: Str) -> List<List<Text>> {
+  names = first_heading.trim().split(',').list()
+  List
+    .filled_by(1 << names.size, kept => List.filled_by(names.size, at => {
+      if ((kept >> at) & 1) == 1 { Text(names[at]) } else { "other" }
+    }))
+    .filter(later => later.count(name => name != "other") == 3)
+}
+
+fn expect_to_stop_at(line: Int, file: Str, scope: Scope = :one_ticket) {
+  outcome: Text = ("{read(file, scope).size} rows") catch e { e.reason }
+  expect outcome.starts_with("line {line}: this heading")
+}
+
+test "nothing around its names hides a later heading" (paddings: [Padded; 7]) {
+  (first, scope) = each((Text(heading), Scope.one_ticket), (Text(day_heading), Scope.whole_day))
+  for names in with_three_kept(first) {
+    later = List.filled_by(names.size, at => paddings[at].around(names[at])).join(",")
+    expect_to_stop_at(2, "{first}{later}\n", scope)
+  }
+}
+
+test "nor does the load that it's stuck to, if the file above had no line ending" {
+  above = each("A,2,1,15,1", "A,2,1,15,1%", `"A","2","1","15","1"`)
+  mark = each("", "\u{feff}")
+  quote = each("", "\"")
+  for names in with_three_kept(heading) {
+    later = names.map(name => "{quote}{name}{quote}").join(",")
+    expect_to_stop_at(2, "{heading}{above}{mark}{later}\n")
+  }
+}
