@@ -44,10 +44,13 @@
 - The file is UTF-8, with commas between cells. Its headings may be in any order and any case.
   Other columns only serve to tell a repeat from a new load. Without `--terms`, so do `farmer` and
   `crop`.
-- Joined files with different columns give no ticket. A later line counts as a heading if it isn't
-  a load, and has at least three of the five headings between its commas. A load whose only fault is
-  moisture from 0 to 100 that no grain has doesn't count as one, and is just refused. With
-  `--terms`, `farmer` and `crop` are compared too, and any three of the seven make a heading.
+- Joined files with different columns give no ticket, and nor does a later heading that can't be
+  split. With `--terms`, `farmer` and `crop` are compared too.
+- A later line counts as a heading if it isn't a load, and has three of the five usual names between
+  its commas, or of the seven with `--terms`. Spaces, byte-order marks and quotes around a name
+  don't hide it, even single or curly ones. Nor does a number or a quoted cell that it's stuck to. A
+  load whose only fault is moisture from 0 to 100 that no grain has isn't a heading, and is just
+  refused.
 - Blank lines, and lines of only commas, are skipped. A file with only headings gives zero totals.
 - A quoted cell can't span lines, so that a stray quote can't hide a load.
 - Lines end in LF or CR LF. A line with a lone CR outside quotes is refused whole, so a file whose

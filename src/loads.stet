@@ -249,13 +249,25 @@ pub proof fn only_the_case_of_an_account_is_ignored(
   }
 }
 
+fn is_padding(char: Char) -> Bool {
+  char.is_space() or char is '"' | '\'' | '‘' | '’' | '“' | '”' | '\u{feff}'
+}
+
+// Whether `text` is this name, by itself or stuck to the end of a number, a quoted cell or a
+// byte-order mark.
+fn ends_with_name(text: Str, name: Str) -> Bool {
+  if not text.last_bytes(name.size).equals_no_case_ascii(name) { return false }
+  var before = text.first_bytes(text.size - name.size)
+  before.next_back() is none | some('0'..='9' | '%' | '"' | '\u{feff}')
+}
+
 // Whether a line names three of the columns. It isn't split as CSV, since a heading may be
 // stuck to the last line of a file that had no line ending.
 fn is_like_a_heading(line: Str, scope: Scope) -> Bool {
-  pieces = line.split(',').map(piece => unicode.trim(piece.trim_chars("\"")))
+  pieces = line.split(',').map(piece => unicode.trim_where(piece, is_padding))
   headings = ["load", "loaded", "empty", "moisture", "dockage", "farmer", "crop"]
   headings.first_items(if scope is :whole_day { 7 } else { 5 })
-      .count(wanted => pieces.any(piece => piece.equals_no_case_ascii(wanted)))
+      .count(wanted => pieces.any(piece => ends_with_name(piece, wanted)))
     >= 3
 }
 
@@ -285,6 +297,11 @@ fn changes_columns(row: Row, line: Str, columns: Columns) -> Bool {
   if is_like_a_load(line, columns) { return false }
   named = read_columns(line, columns.scope()) catch BadLine { .. } { return true }
   named != columns
+}
+
+fn heading_fault(line: Str) -> Text {
+  _ = split_cells(line) catch e { return "this heading can't be split: {e.reason}" }
+  "this heading's columns aren't the same as the first heading's"
 }
 
 // The numbers of the filled lines from `first` to `last`. Lines are numbered from 1.
@@ -337,9 +354,7 @@ fn read_rows(lines: [Str], scope: Scope) -> List<Row> {
     if is_empty_row(lines[at]) { continue }
     row = read_row(at + 1, lines[at], columns)
     if changes_columns(row, lines[at], columns) {
-      fail BadFile {
-        reason: "line {at + 1}: this heading's columns aren't the same as the first heading's",
-      }
+      fail BadFile { reason: "line {at + 1}: {heading_fault(lines[at])}" }
     }
 
     rows.push(row)

@@ -118,15 +118,30 @@ test "a later heading gives no ticket unless its columns are the same" {
     "load,gross,tare,dockage,moisture",
     "load,loaded,empty,moisture,dockage,note",
     "A,2,1,15,1load,loaded,empty,dockage,moisture",
-    `A,2,1,15,1"load","loaded","empty","dockage","moisture"`,
   )
   expect read("{heading}\n{later}\nB,2,1,15,1\n") fails BadFile {
     reason: "line 3: this heading's columns aren't the same as the first heading's",
   }
 }
 
+test "a later heading that can't be split gives no ticket, whatever its order" {
+  (later, fault) = each(
+    (`"load", "loaded", "empty", "moisture", "dockage"`, "an unquoted cell contains a quote"),
+    (`A,2,1,15,1"load","loaded","empty","dockage","moisture"`, "an unquoted cell contains a quote"),
+    (`"load,loaded,empty,moisture,dockage`, "a quote isn't closed"),
+  )
+  expect read("{heading}\n{later}\nB,2,1,15,1\n") fails BadFile {
+    reason: "line 3: this heading can't be split: {fault}",
+  }
+}
+
 test "a repeated heading, or a bad line with a column's name in it, is only refused" {
-  line = each(heading.trim(), "A,empty,empty,15,1", "A,2,1,,,\"moisture, dockage\"")
+  line = each(
+    heading.trim(),
+    "A,empty,empty,15,1",
+    `A,2,1,,,"moisture, dockage"`,
+    `A,2,1,,,"80000 loaded, half-empty, unloaded, moisture, dockage"`,
+  )
   rows = read("{heading}{line}\nB,80000,26000,18.5,2\n")
   expect rows.size == 2 and rows[0].readings is :impossible(_)
   expect rows[1].readings == :possible(wet_load)
