@@ -137,6 +137,19 @@ test "spaces outside its quotes don't hide a later heading" with scenarios {
   })
 }
 
+test "joined files give no ticket if their ignored columns are in another order" with scenarios {
+  joined = """
+    load,loaded,empty,moisture,dockage,date,time
+    1,80000,26000,18.5,2,1/5,9:00
+    load,loaded,empty,moisture,dockage,time,date
+    1,80000,26000,18.5,2,9:00,1/5
+    """
+  with_tool(() => {
+    expect run_command("- {corn}", input: joined)
+      == stopped_with("line 3: this heading's columns aren't the same as the first heading's")
+  })
+}
+
 test "a reader that goes away ends the tool with 141" with scenarios {
   with_tool(() => {
     process = start_command("loads.csv {corn}")
