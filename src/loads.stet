@@ -284,6 +284,21 @@ fn is_like_a_load(line: Str, columns: Columns) -> Bool {
     and parse_percent(cells[columns.dockage]) is not none
 }
 
+// Whether two headings match in every cell, but for the case of A to Z and byte-order marks.
+spec fn is_same_heading(first: Str, later: Str) -> Bool {
+  split_cells(first) returns a
+    and split_cells(later) returns b
+    and a.size == b.size
+    and every at in 0..a.size {
+      without_mark(a[at]).equals_no_case_ascii(without_mark(b[at]))
+    }
+}
+
+// A program that doesn't expect a byte-order mark may save it inside a cell's quotes.
+fn without_mark(cell: Str) -> Str {
+  unicode.trim_where(cell, char => char.is_space() or char == '\u{feff}')
+}
+
 // Files that were joined leave a heading among the loads. Unless it has the same columns, the loads
 // below it would be read from the wrong ones.
 fn changes_columns(row: Row, line: Str, columns: Columns) -> Bool {
@@ -323,6 +338,16 @@ fn read_rows(lines: [Str], scope: Scope) -> List<Row> {
     == (heading is some(top)
       and read_columns(lines[top], scope) returns first
       and every at in top + 1..lines.size { keeps_columns(lines, at, first) })
+
+  // No load is read from a file in which a later heading differs from the first.
+  claim if succeeds {
+    heading is some(top) and every row in result {
+      line = lines[row.line - 1]
+      is_same_heading(lines[top], line)
+        or not is_like_a_heading(line, scope)
+        or is_like_a_load(line, read_columns(lines[top], scope))
+    }
+  }
 
   // Each filled line after the heading gives one row, in order, and no other line gives any.
   claim if succeeds {

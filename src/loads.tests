@@ -319,3 +319,39 @@ test "nor does the load that it's stuck to, if the file above had no line ending
     expect_to_stop_at(2, "{heading}{above}{mark}{later}\n")
   }
 }
+
+// Spellings are of the same heading if they have the same `word`.
+table Ignored | text: Str           | word: Int {
+  date        | "date"              | 1
+  date_upper  | "DATE"              | 1
+  date_quoted | "\" Date\t\""       | 1
+  date_marked | "\"\u{feff} date\"" | 1
+  time        | "time"              | 2
+  time_spaced | " time\u{a0}"       | 2
+  time_in     | "time in"           | 3
+  timein      | "timein"            | 4
+  accent      | "\u{e9}t\u{e9}"     | 5
+  accent_caps | "\u{c9}T\u{c9}"     | 6
+  unnamed     | ""                  | 7
+}
+
+fn heading_with(before: Ignored, after: [Ignored]) -> Text {
+  "{before.text},{heading.trim()}{after.map(cell => ",{cell.text}").join("")}\n"
+}
+
+test "files can be joined just when their headings match in every cell" (shared: List<Ignored>) {
+  mark = each("", "\u{feff}")
+  for a in Ignored.all {
+    first = heading_with(a, shared + [a]) + mark
+    expect_to_stop_at(2, first + heading_with(a, shared))
+    for b in Ignored.all {
+      for later in [heading_with(b, shared + [a]), heading_with(a, shared + [b])] {
+        if a.word == b.word {
+          expect read(first + later).map(row => row.readings is :impossible(_)) == [true]
+        } else {
+          expect_to_stop_at(2, first + later)
+        }
+      }
+    }
+  }
+}
