@@ -30,6 +30,8 @@
 13. The day's amount equals the sum over farmers, over crops and over paid loads, to the cent.
 14. The moisture that I'm charged on is never below my reading, and is less than one step above it.
 15. A reading that's already a multiple of the step is paid just as it would be with no step.
+16. No load is paid from a file in which a later heading, with three of the usual names, differs
+    from the first in any cell, or can't be split.
 
 ## Other rules that a user would notice
 - Part of a point of moisture is charged in proportion: 0.5 points over at 1.4% a point is 0.7%.
@@ -44,8 +46,6 @@
 - The file is UTF-8, with commas between cells. Its headings may be in any order and any case.
   Other columns only serve to tell a repeat from a new load. Without `--terms`, so do `farmer` and
   `crop`.
-- Joined files with different columns give no ticket, and nor does a later heading that can't be
-  split. With `--terms`, `farmer` and `crop` are compared too.
 - A later line counts as a heading if it isn't a load, and has three of the five usual names between
   its commas, or of the seven with `--terms`. Spaces, byte-order marks and quotes around a name
   don't hide it, even single or curly ones. Nor does a number or a quoted cell that it's stuck to. A

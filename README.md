@@ -76,8 +76,15 @@ Dockage of 12 would be read as 1.
 A quoted cell can't span lines. Each line of such a note is read by itself, so the load that it
 belongs to is refused, and a line inside it that looks like a load is paid.
 
-Files can be joined if they have the same columns in the same order, and each starts on a new line.
-The repeated heading is then refused, like any line that isn't a load. Otherwise there's no ticket.
+Files can be joined if each starts on a new line, and their headings match in every cell, in ignored
+columns too. The case of A to Z, a byte-order mark, and the quotes and spaces that a cell may have
+don't count. The repeated heading is then refused, like any line that isn't a load. If a later
+heading differs there's no ticket, and nor is there if it can't be split, as `"load", "loaded", …`
+can't, with spaces outside its quotes.
+
+A later heading with fewer than three of the usual names isn't noticed, so its loads are read under
+the first. A name doesn't count if it's stuck to a word that ended the file above. And a bad load
+whose note lists three of the names can be taken for a heading, and stop the ticket.
 
 The exit code is 0 if every load was paid, 1 if some were refused, 2 if a bad option or file meant
 no ticket, and 3 if the ticket couldn't be written. It's 141 if a pipe was closed early.

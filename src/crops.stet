@@ -1,9 +1,8 @@
 // Reads the file of terms: a CSV file with a heading line, and then a crop on each line.
-import printf
 import ./grain {
   FourPlaces, MoistureStep, Order, Percent, PoundsPerBushel, Price, Pricing, Terms, TwoPlaces,
 }
-import ./sheet { BadFile, BadLine, find_column, is_headed, percent_in, split_cells }
+import ./sheet { BadLine, bad_line, find_column, is_headed, percent_in, split_cells }
 
 pub data Crop { line: Size, name: Text, terms: Terms }
 
@@ -168,10 +167,6 @@ fn read_crop(line: Size, text: Str, columns: Columns) -> Crop {
   }
 
   Crop { line, name, terms }
-}
-
-fn bad_line(line: Size, reason: Str) -> BadFile {
-  BadFile { reason: "line {line}: {printf.replace_control_chars(reason)}" }
 }
 
 // Whether the line at `at` is blank, or is a crop that's kept under its name.

@@ -1,3 +1,5 @@
+import ./sheet { BadFile }
+
 const heading = "crop,standard,shrink,handling,pounds-per-bushel,order,price,drying\n"
 const corn = "corn,15,1.4,0.5,56,\"dockage,moisture,handling\",4.25,0.04\n"
 

@@ -2,7 +2,7 @@
 import unicode
 import ./grain { FourPlaces, Load, Moisture, Percent, ScaleWeight, max_pounds }
 import ./sheet {
-  BadFile, BadLine, find_column, has_one_column, is_empty_row, is_filled, is_headed,
+  BadFile, BadLine, bad_line, find_column, has_one_column, is_empty_row, is_filled, is_headed,
   not_a_percentage, parse_percent, percent_in, split_cells,
 }
 
@@ -284,14 +284,14 @@ fn is_like_a_load(line: Str, columns: Columns) -> Bool {
     and parse_percent(cells[columns.dockage]) is not none
 }
 
-// Whether two headings match in every cell, but for the case of A to Z and byte-order marks.
-spec fn is_same_heading(first: Str, later: Str) -> Bool {
-  split_cells(first) returns a
-    and split_cells(later) returns b
-    and a.size == b.size
-    and every at in 0..a.size {
-      without_mark(a[at]).equals_no_case_ascii(without_mark(b[at]))
-    }
+// Files that were joined leave a heading among the loads.
+fn is_a_later_heading(row: Row, line: Str, columns: Columns) -> Bool {
+  // A load never stops the ticket.
+  claim if result { row.readings is :impossible(_) }
+
+  row.readings is :impossible(_)
+    and is_like_a_heading(line, columns.scope())
+    and not is_like_a_load(line, columns)
 }
 
 // A program that doesn't expect a byte-order mark may save it inside a cell's quotes.
@@ -299,24 +299,27 @@ fn without_mark(cell: Str) -> Str {
   unicode.trim_where(cell, char => char.is_space() or char == '\u{feff}')
 }
 
-// Files that were joined leave a heading among the loads. Unless it has the same columns, the loads
-// below it would be read from the wrong ones.
-fn changes_columns(row: Row, line: Str, columns: Columns) -> Bool {
-  // A load never stops the ticket, and nor does a heading with the same columns.
-  claim if result {
-    row.readings is :impossible(_)
-      and not (read_columns(line, columns.scope()) returns same and same == columns)
+// Whether two headings match in every cell, but for the case of A to Z and byte-order marks.
+spec fn is_same_heading(line: Str, first: [Text]) -> Bool {
+  split_cells(line) returns later and later.size == first.size and every at in 0..first.size {
+    without_mark(first[at]).equals_no_case_ascii(without_mark(later[at]))
   }
-
-  if row.readings is :possible(_) or not is_like_a_heading(line, columns.scope()) { return false }
-  if is_like_a_load(line, columns) { return false }
-  named = read_columns(line, columns.scope()) catch BadLine { .. } { return true }
-  named != columns
 }
 
-fn heading_fault(line: Str) -> Text {
-  _ = split_cells(line) catch e { return "this heading can't be split: {e.reason}" }
-  "this heading's columns aren't the same as the first heading's"
+// Under other columns, loads would be read from the wrong ones. Even the ignored columns count,
+// since they tell a repeat from a new load.
+fn check_later_heading(line: Str, first: [Text]) {
+  claim succeeds == is_same_heading(line, first)
+
+  later = split_cells(line) catch e {
+    fail BadLine { reason: "this heading can't be split: {e.reason}" }
+  }
+
+  differs = BadLine { reason: "this heading's columns aren't the same as the first heading's" }
+  if later.size != first.size { fail differs }
+  for at, cell in first {
+    if not without_mark(cell).equals_no_case_ascii(without_mark(later[at])) { fail differs }
+  }
 }
 
 // The numbers of the filled lines from `first` to `last`. Lines are numbered from 1.
@@ -325,29 +328,23 @@ spec fn filled_lines(lines: [Str], first: Int, last: Int) -> [Int] {
     .filter(number => lines.get(number - 1) is some(line) and is_filled(line))
 }
 
-spec fn keeps_columns(lines: [Str], at: Int, columns: Columns) -> Bool {
+spec fn keeps_columns(lines: [Str], at: Int, first: [Text], columns: Columns) -> Bool {
   not is_filled(lines[at])
-    or not changes_columns(read_row(at + 1, lines[at], columns), lines[at], columns)
+    or not is_a_later_heading(read_row(at + 1, lines[at], columns), lines[at], columns)
+    or is_same_heading(lines[at], first)
 }
 
 fn read_rows(lines: [Str], scope: Scope) -> List<Row> {
   spec heading = lines.find_where(line => is_filled(line))
 
-  // After the heading, only another heading with other columns can stop the file from being read.
+  // No load is read from a file in which a later heading differs from the first. Nothing else
+  // below the first heading can stop the file from being read.
   claim succeeds
     == (heading is some(top)
       and read_columns(lines[top], scope) returns first
-      and every at in top + 1..lines.size { keeps_columns(lines, at, first) })
-
-  // No load is read from a file in which a later heading differs from the first.
-  claim if succeeds {
-    heading is some(top) and every row in result {
-      line = lines[row.line - 1]
-      is_same_heading(lines[top], line)
-        or not is_like_a_heading(line, scope)
-        or is_like_a_load(line, read_columns(lines[top], scope))
-    }
-  }
+      and every at in top + 1..lines.size {
+        keeps_columns(lines, at, split_cells(lines[top]), first)
+      })
 
   // Each filled line after the heading gives one row, in order, and no other line gives any.
   claim if succeeds {
@@ -363,8 +360,9 @@ fn read_rows(lines: [Str], scope: Scope) -> List<Row> {
   }
 
   heading_at = sheet.find_heading(lines)
+  headings = split_cells(lines[heading_at]) catch e { fail bad_line(heading_at + 1, e.reason) }
   columns = read_columns(lines[heading_at], scope) catch e {
-    fail BadFile { reason: "line {heading_at + 1}: {e.reason}" }
+    fail bad_line(heading_at + 1, e.reason)
   }
 
   var rows = List<Row>()
@@ -374,12 +372,12 @@ fn read_rows(lines: [Str], scope: Scope) -> List<Row> {
       1 <= row.line <= lines.size and row == read_row(row.line, lines[row.line - 1], columns)
     }
 
-    invariant every done in heading_at + 1..at { keeps_columns(lines, done, columns) }
+    invariant every done in heading_at + 1..at { keeps_columns(lines, done, headings, columns) }
 
     if is_empty_row(lines[at]) { continue }
     row = read_row(at + 1, lines[at], columns)
-    if changes_columns(row, lines[at], columns) {
-      fail BadFile { reason: "line {at + 1}: {heading_fault(lines[at])}" }
+    if is_a_later_heading(row, lines[at], columns) {
+      check_later_heading(lines[at], headings) catch e { fail bad_line(at + 1, e.reason) }
     }
 
     rows.push(row)

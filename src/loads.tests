@@ -184,14 +184,22 @@ test "only a day's file needs one column each for the farmer and the crop" {
   expect read("{columns},{heading}").is_empty()
 }
 
-test "a later heading that moves the farmer or the crop stops only a day's file" {
-  later = each("farmer,crop,{heading}", "farmer,crop,truck,gross,tare,moisture,chaff\n")
-  expect read("{day_heading}{later}", :whole_day) fails BadFile {
+test "a later heading that moves the farmer or the crop stops any file" {
+  scope = each(Scope.all)
+  expect read("{day_heading}farmer,crop,{heading}", scope) fails BadFile {
     reason: "line 2: this heading's columns aren't the same as the first heading's",
   }
 
-  expect read("{day_heading}{later}").size == 1
-  expect read(day_heading.repeat(2), :whole_day).size == 1
+  expect read(day_heading.repeat(2), scope).size == 1
+}
+
+test "farmer and crop are among the usual names only in a day's file" {
+  file = "{day_heading}farmer,crop,truck,gross,tare,moisture,chaff\n"
+  expect read(file, :whole_day) fails BadFile {
+    reason: "line 2: this heading's columns aren't the same as the first heading's",
+  }
+
+  expect read(file).size == 1
 }
 
 // The rest writes files as different programs would, and joins them end to end.

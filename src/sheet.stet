@@ -1,6 +1,7 @@
 // What the files of loads and of terms have in common: CSV, with a heading line to name the
 // columns.
 import csv
+import printf
 import unicode
 import ./grain { FourPlaces, Percent }
 
@@ -8,6 +9,10 @@ import ./grain { FourPlaces, Percent }
 pub data BadFile { reason: Text }
 
 pub data BadLine { reason: Text }
+
+pub fn bad_line(line: Size, reason: Str) -> BadFile {
+  BadFile { reason: "line {line}: {printf.replace_control_chars(reason)}" }
+}
 
 pub fn lines_of(file: [u8]) -> List<Str> {
   text = file.utf8() else fail BadFile { reason: "the file isn't UTF-8 text" }
