@@ -186,6 +186,15 @@ test "--terms settles a day, from a file or standard input" with scenarios {
   })
 }
 
+test "without --terms, loads of two crops give no ticket" with scenarios {
+  others = "102,Creek Farm,corn,61240,24180,13.9,0.8\n103,Hill Farm,soybeans,80000,26000,15,1\n"
+  with_tool(() => {
+    expect run_command("- {corn}", input: day_file + others) == stopped_with(
+      "line 2 has crop \"corn\" and line 4 has \"soybeans\", so give each its terms with --terms"
+    )
+  })
+}
+
 test "a line with no ticket is reported, and the others are still paid" with scenarios {
   with_tool(() => {
     result = run_day("{day_file}102,Hill Farm,oats,50000,20000,12,1")
