@@ -17,13 +17,15 @@ pub data Account { farmer: Text, crop: Text }
 // `cells` has every column, without the quotes and spaces around each cell. It's empty if the line
 // can't be split, and `name` is empty then or if the line has none. A row has an `account` if it's
 // from a day's file, and has a cell for each heading. If it's a possible load too, `cells` has its
-// farmer and crop in lower case, since rows with the same `cells` are repeats.
+// farmer and crop in lower case, since rows with the same `cells` are repeats. A possible load that
+// isn't from a day's file has `crops` instead: its cell in each column that's headed `crop`.
 pub data Row {
   line: Size,
   name: Text,
   cells: List<Text>,
   readings: Readings,
   account: Account? = none,
+  crops: List<Text> = [],
 }
 
 // Where each column is, and how many there are.
@@ -35,14 +37,29 @@ type Columns {
   moisture: Size,
   dockage: Size,
   account: AccountColumns?,
+  crops: List<Size>,
 }
   claim every at in [@name, @loaded, @empty, @moisture, @dockage] { at < @count }
   claim if @account is some(at) { at.farmer < @count and at.crop < @count }
+  claim every at in @crops { at < @count }
 
 type AccountColumns { farmer: Size, crop: Size }
 
 fn Columns.scope(self) -> Scope {
   if @account is none { :one_ticket } else { :whole_day }
+}
+
+fn find_crop_columns(headings: [Text]) -> List<Size> {
+  claim every at: Size {
+    result.has(at) == (at < headings.size and headings[at].equals_no_case_ascii("crop"))
+  }
+
+  var found = List<Size>()
+  for at, heading in headings {
+    if heading.equals_no_case_ascii("crop") { found.push(at) }
+  }
+
+  found
 }
 
 fn read_columns(line: Str, scope: Scope) -> Columns {
@@ -71,6 +88,10 @@ fn read_columns(line: Str, scope: Scope) -> Columns {
     is_headed(cells, at.farmer, "farmer") and is_headed(cells, at.crop, "crop")
   }
 
+  claim if succeeds and scope is :one_ticket {
+    result.crops == find_crop_columns(split_cells(line))
+  }
+
   headings = split_cells(line)
   Columns {
     count: headings.size,
@@ -86,6 +107,7 @@ fn read_columns(line: Str, scope: Scope) -> Columns {
         crop: find_column(headings, "crop"),
       }
     },
+    crops: if scope is :one_ticket { find_crop_columns(headings) } else { [] },
   }
 }
 
@@ -207,6 +229,7 @@ fn read_row(line: Size, text: Str, columns: Columns) -> Row {
       and (every at in 0..all.size { result.cells[at].bytes == as_compared(all, at, columns) })
       and result.name == all[columns.name]
       and is_as_written(found, all, columns)
+      and result.crops == columns.crops.map(at => all[at])
   }
 
   // A line of a day's file has the farmer and the crop under those headings, whatever its readings.
@@ -228,7 +251,15 @@ fn read_row(line: Size, text: Str, columns: Columns) -> Row {
     return Row { line, name, cells, readings: :impossible(e.reason), account }
   }
 
-  Row { line, name, cells: fold_account_case(cells, columns), readings: :possible(load), account }
+  crops = columns.crops.map(at => cells[at])
+  Row {
+    line,
+    name,
+    cells: fold_account_case(cells, columns),
+    readings: :possible(load),
+    account,
+    crops,
+  }
 }
 
 // Two loads are taken for repeats exactly when they differ in nothing but the case of a day's

@@ -6,6 +6,7 @@ import ./crops
 import ./day
 import ./grain { MoistureStep, Order, Percent, PoundsPerBushel, Terms }
 import ./loads
+import ./one_crop
 import ./ticket
 
 // Prints a ticket with the bushels payable on each truckload. FILE is a CSV file with the headings
@@ -153,7 +154,17 @@ fn main() -> u8 {
     }
   }
 
-  // With --terms, the same goes for the whole day, on the terms that were read.
+  // That ticket never pays two loads that name different crops.
+  claim if result <= 1 {
+    any cli.read<Options>(_, _, _, _, _) returned given {
+      given.terms is not none
+        or stated_terms(given) is some(terms) and any io.Reader.read_all(_, _) returned contents {
+          one_crop.holds(loads.read(contents), terms)
+        }
+    }
+  }
+
+  // With --terms, the output is likewise the whole day, on the terms that were read.
   claim if result <= 1 {
     any cli.read<Options>(_, _, _, _, _) returned given {
       given.terms is none or any io.read(_, _) returned terms {

@@ -264,7 +264,7 @@ spec fn refusal_of(row: Row, original: Size?, terms: Terms) -> Refusal? {
   }
 }
 
-spec fn paid_rows(rows: [Row], terms: Terms) -> [Row] {
+pub spec fn paid_rows(rows: [Row], terms: Terms) -> [Row] {
   last = rows.last() else return []
   above = paid_rows(rows[..rows.size - 1], terms)
   if refusal_of(last, line_with(last.cells, above), terms) is none { above + [last] } else { above }
