@@ -32,6 +32,7 @@
 15. A reading that's already a multiple of the step is paid just as it would be with no step.
 16. No load is paid from a file in which a later heading, with three of the usual names, differs
     from the first in any cell, or can't be split.
+17. No ticket pays two loads that name different crops.
 
 ## Other rules that a user would notice
 - Part of a point of moisture is charged in proportion: 0.5 points over at 1.4% a point is 0.7%.
@@ -44,8 +45,10 @@
 - Bushels round to the nearest hundredth, so the limit in rule 5 is in pounds: 1 lb at 56 lb a
   bushel is paid 0.02 bushels.
 - The file is UTF-8, with commas between cells. Its headings may be in any order and any case.
-  Other columns only serve to tell a repeat from a new load. Without `--terms`, so do `farmer` and
-  `crop`.
+  Other columns only serve to tell a repeat from a new load. Without `--terms`, so does `farmer`.
+- Without `--terms`, a file may have several `crop` columns. Its paid loads then have to agree in
+  each, and on the first crop that they name. The message gives the first line that names a crop,
+  and the first that names another.
 - A later line counts as a heading if it isn't a load, and has three of the five usual names between
   its commas, or of the seven with `--terms`. Spaces, byte-order marks and quotes around a name
   don't hide it, even single or curly ones. Nor does a number or a quoted cell that it's stuck to. A

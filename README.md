@@ -70,6 +70,10 @@ match in every cell, the second is refused, so add a column such as the time to 
 A line that has a bad reading, or too much shrink, is refused for that, and not as a row of totals
 or a repeat.
 
+The five options are one crop's terms. So there's no ticket if two loads that would be paid name
+different crops in a column headed `crop`: use `--terms` for those. The case of A to Z doesn't
+count, and an empty cell names no crop. Several farmers may share a ticket.
+
 The last line needs no line ending, so a file that's cut short in its last cell can't be noticed.
 Dockage of 12 would be read as 1.
 

@@ -108,7 +108,9 @@ fn print(text: Str, refusals: [Text]) -> u8 {
 
 fn print_ticket(options: Options) -> u8 {
   terms = options.ticket_terms()
-  written = ticket.write(read_loads(options, :one_ticket), terms)
+  rows = read_loads(options, :one_ticket)
+  one_crop.check(rows, terms) catch e { fail BadInput { message: e.reason } }
+  written = ticket.write(rows, terms)
   print(written.text, written.refusals)
 }
 

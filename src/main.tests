@@ -195,6 +195,25 @@ test "without --terms, loads of two crops give no ticket" with scenarios {
   })
 }
 
+test "farmers may share a ticket, and only paid loads' crops count" with scenarios {
+  joined = """
+    date,load,farmer,crop,loaded,empty,moisture,dockage
+    1/5,101,Hill Farm,corn,80000,26000,18.5,2
+    1/5,102,Creek Farm,CORN,61240,24180,13.9,0.8
+    \u{feff}"DATE", Load ,Farmer,Crop,loaded,empty,moisture,dockage
+    1/6,103,Hill Farm,,70000,26000,16,1
+    1/6,104,Hill Farm,soybeans,80000,26000,0.15,1
+    ,Total,,all,291240,102180,16,1
+    """
+  with_tool(() => {
+    result = run_command("- {corn}", input: joined)
+    expect result.exit_code == 1
+    expect result.stdout.contains("Total of 3 loads, leaving out 3 REFUSED\n")
+    expect result.stdout.ends_with(" 2,310.54 bu   the sum of the loads' bushels\n")
+    expect result == run_command("- {corn}", input: joined.replace("rop,", "rate,"))
+  })
+}
+
 test "a line with no ticket is reported, and the others are still paid" with scenarios {
   with_tool(() => {
     result = run_day("{day_file}102,Hill Farm,oats,50000,20000,12,1")

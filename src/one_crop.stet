@@ -1,6 +1,8 @@
 // The five options are one crop's terms, so a ticket that's made from them can't pay for two.
+import printf
 import ./grain { Terms }
 import ./loads { Row }
+import ./sheet { BadFile }
 import ./ticket
 
 // The crop that a row names in one of its columns of crops, or "" if it names none there. Merged
@@ -10,12 +12,14 @@ fn crop_in(row: Row, column: Size) -> Str {
   row.crops.first_where(crop => not crop.is_empty()) else ""
 }
 
+spec fn differ_in(a: Row, b: Row, column: Size) -> Bool {
+  crop_in(a, column).size > 0
+    and crop_in(b, column).size > 0
+    and not crop_in(a, column).equals_no_case_ascii(crop_in(b, column))
+}
+
 spec fn name_different_crops(a: Row, b: Row) -> Bool {
-  any column in 0..a.crops.size {
-    crop_in(a, column).size > 0
-      and crop_in(b, column).size > 0
-      and not crop_in(a, column).equals_no_case_ascii(crop_in(b, column))
-  }
+  any column in 0..a.crops.size { differ_in(a, b, column) }
 }
 
 // Whether no two of the loads that a ticket pays name different crops.
@@ -23,5 +27,46 @@ pub spec fn holds(rows: [Row], terms: Terms) -> Bool {
   paid = ticket.paid_rows(rows, terms)
   every a in paid {
     every b in paid { not name_different_crops(a, b) }
+  }
+}
+
+fn shown(row: Row, column: Size) -> Text { printf.replace_control_chars(crop_in(row, column)) }
+
+pub fn check(rows: [Row], terms: Terms) {
+  claim if succeeds { holds(rows, terms) }
+
+  // A line that would be refused never stops the ticket.
+  claim if fails {
+    any a in rows {
+      any b in rows {
+        ticket.is_payable(a, terms) and ticket.is_payable(b, terms) and name_different_crops(a, b)
+      }
+    }
+  }
+
+  proof ticket.only_payable_rows_are_paid(rows, terms)
+  columns = rows.max_by(row => row.crops.size)?.crops.size else 0
+  for column in 0..columns {
+    invariant every done in 0..column {
+      every a in ticket.paid_rows(rows, terms) {
+        every b in ticket.paid_rows(rows, terms) { not differ_in(a, b, done) }
+      }
+    }
+
+    first = rows.first_where(row => {
+      not crop_in(row, column).is_empty() and ticket.is_payable(row, terms)
+    }) else continue
+
+    other = rows.first_where(row => {
+      crop = crop_in(row, column)
+      not crop.is_empty()
+        and not crop.equals_no_case_ascii(crop_in(first, column))
+        and ticket.is_payable(row, terms)
+    }) else continue
+
+    fail BadFile {
+      reason: "line {first.line} has crop \"{shown(first, column)}\" and line {other.line} has "
+        + "\"{shown(other, column)}\", so give each its terms with --terms",
+    }
   }
 }

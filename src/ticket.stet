@@ -187,6 +187,15 @@ pub fn is_name_for_totals(name: Str) -> Bool {
   ["total", "totals", "subtotal", "grand total"].any(word => name.equals_no_case_ascii(word))
 }
 
+// Whether a row is paid, or else repeats one that is.
+pub fn is_payable(row: Row, terms: Terms) -> Bool {
+  claim result == (owed(row, terms) is not none)
+
+  :possible(load) = row.readings else return false
+  _ = grain.settle(load, terms) catch grain.TooWet {} { return false }
+  not is_name_for_totals(row.name)
+}
+
 fn Ticket.refuse(edit self, row: Row, refusal: Refusal) {
   shown = reason_shown(refusal)
   @text += "  REFUSED: {shown}\n"
@@ -395,6 +404,12 @@ pub proof fn nothing_is_overpaid(rows: [Row], terms: Terms) {
   }
 
   if rows.size > 0 { nothing_is_overpaid(rows[..rows.size - 1], terms) }
+}
+
+pub proof fn only_payable_rows_are_paid(rows: [Row], terms: Terms) {
+  claim every row in paid_rows(rows, terms) { rows.has(row) and is_payable(row, terms) }
+
+  if rows.size > 0 { only_payable_rows_are_paid(rows[..rows.size - 1], terms) }
 }
 
 // The farmer loses no load to the rule on repeats: a line with its cells is always paid.
