@@ -265,6 +265,19 @@ test "a bad step gives no output, even if no load has its crop" with scenarios {
   })
 }
 
+test "a misspelled heading for the step gives no output" with scenarios {
+  name = each("moisture_step", "moisture step")
+  terms_file = """
+    crop,standard,shrink,handling,pounds-per-bushel,order,price,drying,{name}
+    corn,15,1.4,0.5,56,"dockage,moisture,handling",4.25,0.04,1
+    """
+  with_tool(() => {
+    expect run_day(day_file.replace("18.5", "18.2"), terms_file) == stopped_with(
+      "terms.csv: line 1: heading \"{name}\" has step in it, but isn't moisture-step"
+    )
+  })
+}
+
 test "a day's file with no column of farmers gives no output" with scenarios {
   with_tool(() => {
     expect run_day("load,crop,loaded,empty,moisture,dockage\n101,corn,80000,26000,18.5,2\n")
