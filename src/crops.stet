@@ -67,6 +67,13 @@ fn read_columns(line: Str) -> Columns {
     }
   }
 
+  // Nor is one that's headed another way: any heading that speaks of a step is the one that's read.
+  claim if succeeds {
+    every at, cell in split_cells(line) {
+      if cell.lower_ascii().contains("step") { result.moisture_step == at }
+    }
+  }
+
   headings = split_cells(line)
   Columns {
     count: headings.size,
