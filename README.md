@@ -107,7 +107,8 @@ or repeated crop, means no output and exit code 2, even if no load has that crop
     crop,standard,shrink,handling,pounds-per-bushel,order,price,drying
     corn,15,1.4,0.5,56,"dockage,moisture,handling",4.25,0.04
 
-The terms may also have one `moisture-step` column. A crop whose cell is empty has no step.
+The terms may also have one `moisture-step` column. A crop whose cell is empty has no step. Any
+other heading with `step` in it, in any case, is a bad line. Other extra columns are ignored.
 
 The loads' file then needs `farmer` and `crop` columns too. They match whatever the case of A to Z,
 but any other difference, such as `Hill Farms` for `Hill Farm`, makes another farmer. So a load

@@ -37,9 +37,18 @@ type Columns {
   }
   claim if @moisture_step is some(at) { at < @count }
 
-fn find_optional_column(headings: [Text], wanted: Str) -> Size? {
-  if not headings.any(heading => heading.equals_no_case_ascii(wanted)) { return none }
-  find_column(headings, wanted)
+// This column is optional, so a misspelled heading would otherwise pass for an extra column.
+fn find_step_column(headings: [Text]) -> Size? {
+  misspelled = headings.first_where(heading => {
+    heading.lower_ascii().contains("step") and not heading.equals_no_case_ascii("moisture-step")
+  })
+
+  if misspelled is some(heading) {
+    fail BadLine { reason: "heading \"{heading}\" has step in it, but isn't moisture-step" }
+  }
+
+  if not headings.any(heading => heading.equals_no_case_ascii("moisture-step")) { return none }
+  find_column(headings, "moisture-step")
 }
 
 fn read_columns(line: Str) -> Columns {
@@ -85,7 +94,7 @@ fn read_columns(line: Str) -> Columns {
     order: find_column(headings, "order"),
     price: find_column(headings, "price"),
     drying: find_column(headings, "drying"),
-    moisture_step: find_optional_column(headings, "moisture-step"),
+    moisture_step: find_step_column(headings),
   }
 }
 

@@ -84,6 +84,19 @@ test "there's one column of steps at most" {
   }
 }
 
+test "any other heading with step in it is a bad line, even beside the right one" {
+  name = each("Moisture_Step", "STEP", "moisture-steps", "moisture - step", "Stephen's note")
+  beside = each("", "moisture-step,")
+  expect read("{beside}{name},{heading}") fails BadFile {
+    reason: "line 1: heading \"{name}\" has step in it, but isn't moisture-step",
+  }
+}
+
+test "other extra columns are ignored, whatever is under them" {
+  expect read("moisture,steep,{heading}1,no step,{corn}").by_name.values()
+    == read(heading + corn).by_name.values()
+}
+
 test "one bad line spoils the file" {
   (line, reason) = each(
     (corn.replace("corn", " "), "the crop has no name"),
