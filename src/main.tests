@@ -278,6 +278,15 @@ test "a misspelled heading for the step gives no output" with scenarios {
   })
 }
 
+test "a standard that was saved as a fraction gives no output" with scenarios {
+  with_tool(() => {
+    expect run_day(day_file, three_crops.replace("15,1.4,0.5", "0.15,0.014,0.005"))
+      == stopped_with("terms.csv: line 2: standard \"0.15\" isn't 0, or a percentage from 1 to 100")
+    expect run_command("loads.csv {corn.replace("15", "0.9999")}")
+      == stopped_with("--standard: must be 0, or a percentage from 1 to 100 (see --help)")
+  })
+}
+
 test "a day's file with no column of farmers gives no output" with scenarios {
   with_tool(() => {
     expect run_day("load,crop,loaded,empty,moisture,dockage\n101,corn,80000,26000,18.5,2\n")
