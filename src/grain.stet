@@ -16,6 +16,9 @@ pub type Bushels = Decimal(2)
 // No grain is drier or wetter than this. A spreadsheet may save 18.5% as 0.185.
 pub type Moisture = FourPlaces where 1 <= it <= 60
 
+// A spreadsheet may save a standard of 15% as 0.15 too. A standard of 0 is for buying dry matter.
+pub type Standard = Percent where it == 0 or it >= 1, "must be 0, or a percentage from 1 to 100"
+
 pub type MoistureStep = FourPlaces
   where it == 0.1 or it == 0.25 or it == 0.5 or it == 1, "must be 0.1, 0.25, 0.5 or 1"
 
@@ -45,7 +48,7 @@ pub type LoadPrice = Decimal(8) where 0 <= it <= 100
 pub data Pricing { price: Price, drying_per_point: Price }
 
 pub data Terms {
-  standard: Percent,
+  standard: Standard,
   shrink_per_point: Percent,
   handling: Percent,
   pounds_per_bushel: PoundsPerBushel,
