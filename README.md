@@ -15,7 +15,8 @@ and moisture and dockage are percentages.
 
 Build the program, and give it the file (or `-` for standard input) and the buyer's terms. All five
 options are required, unless you give `--terms` (below). `--shrink` is the percentage taken for each
-point above the standard.
+point above the standard. The standard is from 1 to 100, or 0 for buying dry matter. Anything
+between is an error, since a spreadsheet may save 15% as 0.15.
 
     stet build
     tmp/main examples/loads.csv --standard 15 --shrink 1.4 --handling 0.5 \
@@ -100,9 +101,10 @@ Give `--terms FILE` in place of the five options. It can't be given with any of 
 
     tmp/main examples/day.csv --terms examples/terms.csv
 
-The terms are a CSV file with a line for each crop. A percentage may end in %. Price and drying are
-dollars a bushel, from 0 to 100 with up to 4 decimals, and may begin with $. A bad line, or an empty
-or repeated crop, means no output and exit code 2, even if no load has that crop.
+The terms are a CSV file with a line for each crop. Each term has its option's limits, and a
+percentage may end in %. Price and drying are dollars a bushel, from 0 to 100 with up to 4 decimals,
+and may begin with $. A bad line, or an empty or repeated crop, means no output and exit code 2,
+even if no load has that crop.
 
     crop,standard,shrink,handling,pounds-per-bushel,order,price,drying
     corn,15,1.4,0.5,56,"dockage,moisture,handling",4.25,0.04

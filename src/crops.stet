@@ -1,6 +1,7 @@
 // Reads the file of terms: a CSV file with a heading line, and then a crop on each line.
 import ./grain {
-  FourPlaces, MoistureStep, Order, Percent, PoundsPerBushel, Price, Pricing, Terms, TwoPlaces,
+  FourPlaces, MoistureStep, Order, Percent, PoundsPerBushel, Price, Pricing, Standard, Terms,
+  TwoPlaces,
 }
 import ./sheet { BadLine, bad_line, find_column, is_headed, percent_in, split_cells }
 
@@ -102,6 +103,11 @@ fn read_percent(cell: Str, what: Str) -> Percent {
   sheet.parse_percent(cell) else fail sheet.not_a_percentage(cell, what, "0 to 100")
 }
 
+fn read_standard(cell: Str) -> Standard {
+  Standard.of(read_percent(cell, "standard"))
+    else fail BadLine { reason: "standard \"{cell}\" isn't 0, or a percentage from 1 to 100" }
+}
+
 fn read_pounds_per_bushel(cell: Str) -> PoundsPerBushel {
   if TwoPlaces.read(cell) is some(number) and PoundsPerBushel.of(number) is some(pounds) {
     return pounds
@@ -170,7 +176,7 @@ fn read_crop(line: Size, text: Str, columns: Columns) -> Crop {
   if name.is_empty() { fail BadLine { reason: "the crop has no name" } }
 
   terms = Terms {
-    standard: read_percent(cells[columns.standard], "standard"),
+    standard: read_standard(cells[columns.standard]),
     shrink_per_point: read_percent(cells[columns.shrink], "shrink"),
     handling: read_percent(cells[columns.handling], "handling"),
     pounds_per_bushel: read_pounds_per_bushel(cells[columns.pounds_per_bushel]),

@@ -46,6 +46,21 @@ test "a percentage follows its option's rule" {
   }
 }
 
+type Fraction = FourPlaces where 0 < it < 1
+
+test "a standard above 0 and below 1 is a bad line" (fraction: Fraction) {
+  cell = "{each(Fraction(0.0001), 0.9999, fraction)}{each("", "%")}"
+  expect read(corn_with("standard", cell)) fails BadFile {
+    reason: "line 2: standard \"{cell}\" isn't 0, or a percentage from 1 to 100",
+  }
+}
+
+test "any other standard is read back as it was written" (any_standard: Standard) {
+  standard = each(Standard(0), 1, 100, any_standard)
+  crops = read(corn_with("standard", "{standard}{each("", "%")}"))
+  expect crops.by_name["corn"].terms.standard == standard
+}
+
 test "the pounds per bushel follow their option's rule" {
   cell = each("", "0", "-56", "56.001", "56%")
   expect read(corn_with("pounds-per-bushel", cell)) fails BadFile {

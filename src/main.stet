@@ -4,7 +4,7 @@ import io
 import system
 import ./crops
 import ./day
-import ./grain { MoistureStep, Order, Percent, PoundsPerBushel, Terms }
+import ./grain { MoistureStep, Order, Percent, PoundsPerBushel, Standard, Terms }
 import ./loads
 import ./one_crop
 import ./ticket
@@ -18,7 +18,7 @@ import ./ticket
 // have moisture-step too.
 data Options {
   file: cli.FileOrDash,                 // the truckloads, or - for standard input
-  standard: Percent?,                   // the buyer's standard moisture
+  standard: Standard?,                  // the buyer's standard moisture
   shrink: Percent?,                     // taken off for each point of moisture above the standard
   handling: Percent?,                   // taken off for spills and dust
   pounds_per_bushel: PoundsPerBushel?,  // such as 56 for corn

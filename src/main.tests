@@ -287,6 +287,26 @@ test "a standard that was saved as a fraction gives no output" with scenarios {
   })
 }
 
+test "a standard of 0 buys dry matter, and one of 1 is believed" with scenarios {
+  terms_file = """
+    crop,standard,shrink,handling,pounds-per-bushel,order,price,drying,note
+    silage,0,1,0,100,"dockage,moisture,handling",6,0,dry matter
+    meal,1%,1,0,100,"dockage,moisture,handling",10,0,no step
+    """
+  file = """
+    load,farmer,crop,loaded,empty,moisture,dockage
+    101,Hill Farm,silage,80000,26000,60,0
+    102,Hill Farm,meal,76000,26000,11,0
+    """
+  with_tool(() => {
+    result = run_day(file, terms_file)
+    expect result.exit_code == 0 and result.stderr == ""
+    expect result.stdout.contains(" 32,400 lb   60% of 54,000 (60 over x 1%)\n")
+    expect result.stdout.contains(" 5,000 lb   10% of 50,000 (10 over x 1%)\n")
+    expect result.stdout.ends_with("Total of 2 loads\n  Amount due         $5,796.00\n")
+  })
+}
+
 test "a day's file with no column of farmers gives no output" with scenarios {
   with_tool(() => {
     expect run_day("load,crop,loaded,empty,moisture,dockage\n101,corn,80000,26000,18.5,2\n")
@@ -298,14 +318,15 @@ test "a day's file with no column of farmers gives no output" with scenarios {
 // program's code. A percentage is a count of ten-thousandths here, and a rate is a count of
 // hundred-millionths, so that it can hold one percentage times another.
 type AnyPercent = Int where 0 <= it <= 1_000_000
-type RealMoisture = Int where 10_000 <= it <= 600_000  // Slips give the other readings.
+type RealMoisture = Int where 10_000 <= it <= 600_000         // Slips give the other readings.
+type RealStandard = AnyPercent where it == 0 or it >= 10_000  // Any other gives no ticket.
 type Weight = Int where 1 <= it <= 500_000
 type BushelWeight = Int where 1 <= it <= 10_000
 type ShrinkRate = Int where 0 <= it <= 30_000  // Higher rates would only refuse more of the loads.
 type Truck { empty: Weight, grain: Weight, moisture: RealMoisture, dockage: AnyPercent }
 
 type Buyer {
-  standard: AnyPercent,
+  standard: RealStandard,
   shrink: ShrinkRate,
   handling: AnyPercent,
   per_bushel: BushelWeight,
@@ -713,7 +734,7 @@ test "each kind of slip is refused, and the loads around it are paid" with scena
 // Generated readings seldom fall beside a multiple, the standard, or the most shrink there can be.
 test "each step is right at its edges" with scenarios {
   buyer = Buyer {
-    standard: each(AnyPercent(150_000), 155_000, 155_500),
+    standard: each(RealStandard(0), 10_000, 150_000, 155_000, 155_500),
     shrink: 23_000,
     handling: 5007,
     per_bushel: 5601,
