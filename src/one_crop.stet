@@ -32,6 +32,30 @@ pub spec fn holds(rows: [Row], terms: Terms) -> Bool {
 
 fn shown(row: Row, column: Size) -> Text { printf.replace_control_chars(crop_in(row, column)) }
 
+fn check_column(rows: [read Row], column: Size, terms: Terms) {
+  claim succeeds == every a in rows {
+    every b in rows {
+      not (ticket.is_payable(a, terms) and ticket.is_payable(b, terms) and differ_in(a, b, column))
+    }
+  }
+
+  first = rows.first_where(row => {
+    not crop_in(row, column).is_empty() and ticket.is_payable(row, terms)
+  }) else return
+
+  other = rows.first_where(row => {
+    crop = crop_in(row, column)
+    not crop.is_empty()
+      and not crop.equals_no_case_ascii(crop_in(first, column))
+      and ticket.is_payable(row, terms)
+  }) else return
+
+  fail BadFile {
+    reason: "line {first.line} has crop \"{shown(first, column)}\" and line {other.line} has "
+      + "\"{shown(other, column)}\", so give each its terms with --terms",
+  }
+}
+
 pub fn check(rows: [Row], terms: Terms) {
   claim if succeeds { holds(rows, terms) }
 
@@ -45,7 +69,17 @@ pub fn check(rows: [Row], terms: Terms) {
   }
 
   proof ticket.only_payable_rows_are_paid(rows, terms)
-  columns = rows.max_by(row => row.crops.size)?.crops.size else 0
+
+  // Without this, each short line would be looked at again for each column of crops.
+  var with_crops = List<read Row>()
+  for at, row in rows {
+    invariant every kept in with_crops { rows.has(kept) }
+    invariant every done in rows[..at] { done.crops.size == 0 or with_crops.has(done) }
+
+    if not row.crops.is_empty() { with_crops.push(row) }
+  }
+
+  columns = with_crops.max_by(row => row.crops.size)?.crops.size else 0
   for column in 0..columns {
     invariant every done in 0..column {
       every a in ticket.paid_rows(rows, terms) {
@@ -53,20 +87,6 @@ pub fn check(rows: [Row], terms: Terms) {
       }
     }
 
-    first = rows.first_where(row => {
-      not crop_in(row, column).is_empty() and ticket.is_payable(row, terms)
-    }) else continue
-
-    other = rows.first_where(row => {
-      crop = crop_in(row, column)
-      not crop.is_empty()
-        and not crop.equals_no_case_ascii(crop_in(first, column))
-        and ticket.is_payable(row, terms)
-    }) else continue
-
-    fail BadFile {
-      reason: "line {first.line} has crop \"{shown(first, column)}\" and line {other.line} has "
-        + "\"{shown(other, column)}\", so give each its terms with --terms",
-    }
+    check_column(with_crops, column, terms)
   }
 }

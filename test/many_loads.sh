@@ -41,3 +41,15 @@ awk 'BEGIN {
   for (i = 1; i <= 200000; i++)
     print "grain-ticket: Load " i " (line " i + 200001 "): this line repeats line " i + 1
 }' | cmp - refusals
+
+# With a column of crops the totals are the same too, until the last line names another.
+sed '1s/$/,crop/; 2,$s/$/,corn/' loads.csv > crops.csv
+corn crops.csv > ticket
+tail -n 7 ticket | diff expected -
+
+echo '200001,80000,26000,15,1,soybeans' >> crops.csv
+code=0
+corn crops.csv > ticket 2> reason || code=$?
+[ "$code" = 2 ] || { echo "expected exit code 2, but got $code"; exit 1; }
+[ ! -s ticket ] || { echo "expected no ticket"; exit 1; }
+grep -qF 'line 2 has crop "corn" and line 200002 has "soybeans"' reason
