@@ -284,21 +284,24 @@ fn is_padding(char: Char) -> Bool {
   char.is_space() or char is '"' | '\'' | '‘' | '’' | '“' | '”' | '\u{feff}'
 }
 
-// Whether `text` is this name, by itself or stuck to the end of a number, a quoted cell or a
-// byte-order mark.
-fn ends_with_name(text: Str, name: Str) -> Bool {
-  if not text.last_bytes(name.size).equals_no_case_ascii(name) { return false }
-  var before = text.first_bytes(text.size - name.size)
-  before.next_back() is none | some('0'..='9' | '%' | '"' | '\u{feff}')
+const letters = ascii_set_where(byte => byte.is_letter())
+
+// The word between two commas, or "" if there's more there than padding. It may be stuck to the end
+// of a number, a quoted cell or a byte-order mark.
+fn name_in(piece: Str) -> Str {
+  text = unicode.trim_where(piece, is_padding)
+  var before = text.trim_end_chars(letters)
+  word = text.last_bytes(text.size - before.size)
+  if before.next_back() is none | some('0'..='9' | '%' | '"' | '\u{feff}') { word } else { "" }
 }
 
 // Whether a line names three of the columns. It isn't split as CSV, since a heading may be
 // stuck to the last line of a file that had no line ending.
 fn is_like_a_heading(line: Str, scope: Scope) -> Bool {
-  pieces = line.split(',').map(piece => unicode.trim_where(piece, is_padding))
+  names = line.split(',').map(piece => name_in(piece))
   headings = ["load", "loaded", "empty", "moisture", "dockage", "farmer", "crop"]
   headings.first_items(if scope is :whole_day { 7 } else { 5 })
-      .count(wanted => pieces.any(piece => ends_with_name(piece, wanted)))
+      .count(wanted => names.any(name => name.equals_no_case_ascii(wanted)))
     >= 3
 }
 
