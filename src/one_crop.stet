@@ -8,6 +8,9 @@ import ./ticket
 // The crop that a row names in one of its columns of crops, or "" if it names none there. Merged
 // sheets may each fill a column of their own, so the first stands for the first that's filled.
 fn crop_in(row: Row, column: Size) -> Str {
+  claim if row.crops.get(column) is some(cell) and cell.size > 0 { result == cell }
+  claim result.size == 0 or row.crops.any(cell => cell == result)
+
   if column > 0 { return row.crops.get(column) else "" }
   row.crops.first_where(crop => not crop.is_empty()) else ""
 }
