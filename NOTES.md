@@ -1,17 +1,14 @@
 # Notes
 
 ## Open questions
-- Should a moisture step round dry grain up past the standard? With a standard of 15.5 and a step
-  of 1, a reading of 15.2 or 15.5 would become 16 and lose weight to shrink, against rule 3 and
-  SPEC.md. For now such a reading is taken as it's written, with no shrink and no drying. It only
-  arises if the standard isn't a multiple of the step.
+None.
 
 ## Rules that must always hold
 1. The deductions and the payable weight on my ticket add back to what I delivered, exactly, and
    what I delivered is my loaded weight less my empty weight.
 2. Each deduction is taken once, in the stated order, from the weight that the one before left.
 3. Grain at or below the standard moisture loses nothing to shrink, and earns nothing extra. That
-   goes by its reading, whatever the moisture step.
+   goes by its reading: a step never carries dry grain over the standard.
 4. No deduction is off its stated percentage by more than half a pound, and my bushels are within
    half a hundredth of my payable weight divided by the pounds per bushel.
 5. My payable weight is never more than I delivered or less than nothing, and among possible
@@ -21,8 +18,9 @@
    or grand total, in any case.
 8. A line is paid once at most, however often it's repeated, and repeating it never changes what's
    paid. With `--terms`, that holds whatever the case of A to Z in its farmer and crop.
-9. Every possible load that rules 7 and 8 allow is paid, unless its shrink would be over 100%. With
-   `--terms`, it also needs a crop that has terms, and a farmer who isn't named as totals.
+9. If there's a ticket, every possible load that rules 7 and 8 allow is paid, unless its shrink
+   would be over 100%. With `--terms`, it also needs a crop that has terms, and a farmer who isn't
+   named as totals.
 10. With `--terms`, every line appears exactly once, and never on another farmer's or crop's ticket.
 11. A paid load's pounds and bushels are just what its crop's terms would give as options.
 12. My amount is my printed bushels times my price, to the nearest cent, with halves going up. That

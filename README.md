@@ -56,11 +56,13 @@ The other loads are still paid. These are impossible:
 - moisture so high, after any step, that the shrink would be more than 100%
 
 Nothing checks that a possible reading is true. Moisture of 1.85 that was meant as 18.5 is paid as
-dry grain, and dockage of 0.02 that was meant as 2% is taken as 0.02%.
+dry grain, and dockage of 0.02 that was meant as 2% is taken as 0.02%. Shrink or handling
+that's given as a fraction is believed too, and so is drying that's given in cents.
 
 A spreadsheet's row of totals is refused too, if its whole name is `total`, `totals`, `subtotal` or
 `grand total`, in any case. Other names are paid, such as `Total Ag 7`. So a row of totals that's
-named `Total:`, `Sum` or `Monday total` isn't caught.
+named `Total:`, `Sum` or `Monday total` isn't caught. Nor is `Total` under any column but `load`, or
+`farmer` with `--terms`.
 
 A line is refused as a repeat if every cell, in ignored columns too, has the same text as on an
 earlier line that was paid, however far above. Quotes and spaces around a cell don't count. Lines
@@ -75,8 +77,8 @@ The five options are one crop's terms. So there's no ticket if two loads that wo
 different crops in a column headed `crop`: use `--terms` for those. The case of A to Z doesn't
 count, and an empty cell names no crop. Several farmers may share a ticket.
 
-The last line needs no line ending, so a file that's cut short in its last cell can't be noticed.
-Dockage of 12 would be read as 1.
+The loads or the terms may be read short, with no warning, if the file was cut or is still being
+saved. The last line needs no line ending, so dockage of 12 could even be read as 1.
 
 A quoted cell can't span lines. Each line of such a note is read by itself, so the load that it
 belongs to is refused, and a line inside it that looks like a load is paid.
@@ -115,6 +117,7 @@ other heading with `step` in it, in any case, is a bad line. Other extra columns
 The loads' file then needs `farmer` and `crop` columns too. They match whatever the case of A to Z,
 but any other difference, such as `Hill Farms` for `Hill Farm`, makes another farmer. So a load
 that's entered again under `HILL FARM` is refused as a repeat. Its other cells need the same text.
+Any text is a farmer, even ditto marks.
 
 Each farmer gets a ticket for each of their crops, even if all its lines are refused. Farmers are
 ordered and spelled by their first line that's on a ticket, and crops as in the terms. Each paid
@@ -161,16 +164,17 @@ For every load and all terms that the program accepts (src/grain.stet):
 For every file of loads (src/loads.stet):
 
 - The heading is the first line that isn't blank. The file is accepted exactly when it's UTF-8, the
-  heading names each of the five columns once (seven with `--terms`), and no later heading with
-  other columns is found. Reading a file never crashes.
+  heading names each of the five columns once (seven with `--terms`), and each later heading that's
+  found can be split, and matches the first in every cell. Reading a file never crashes.
 - A possible load is never mistaken for a later heading. Finding such a heading is only tested, and
-  one that has fewer than three of the usual names isn't found.
+  so is dropping a byte-order mark from its cells.
 - Each line below the first heading that isn't blank is read once, in order, and keeps its line
   number. A blank line has only commas, spaces and tabs.
 - A line is taken as a load exactly when it can be split into a cell for each heading, has a name,
   and has possible weights, moisture from 1 to 60 and dockage from 0 to 100. The load then has the
   numbers under those headings, unrounded.
 - With `--terms`, a line that has a cell for each heading has the farmer and crop under theirs.
+  Without it, a load has the cells under every heading `crop` as its crops.
 - Two loads "have the same cells", below, exactly when each cell has the same text. With `--terms`,
   the case of A to Z in the farmer and crop is ignored.
 
@@ -188,11 +192,19 @@ For every ticket (src/ticket.stet):
 - The total deductions and total payable weight add up to the total delivered, and the total payable
   weight is never more than the loads weighed.
 
+For every ticket without `--terms` (src/one_crop.stet):
+
+- No two paid loads name different crops in a `crop` column. The ticket is stopped for its crops
+  only if two loads with no fault of their own name different ones. Noticing two crops that are in
+  two different `crop` columns is only tested.
+
 For every file of terms (src/crops.stet):
 
 - If the file is accepted, each line after the heading that isn't blank gives a crop, with the name
   and the numbers under its headings, unrounded. No two crops have the same name.
-- A crop has a step exactly when it has a `moisture-step` cell that isn't empty.
+- A crop has a step exactly when it has a `moisture-step` cell that isn't empty. No other heading of
+  an accepted file has `step` in it.
+- No crop has a standard above 0 and below 1.
 - Reading the file never crashes.
 
 For every day (src/batches.stet, src/day.stet and src/summary.stet):
@@ -207,9 +219,9 @@ For every day (src/batches.stet, src/day.stet and src/summary.stet):
   for one crop and `ANN` for another gets one amount in the summary, and not two, is only tested.
 
 For the command (src/main.stet): if it was asked for a ticket and ends with 0 or 1, it has printed
-just that ticket, for the bytes that it read and the options as they were parsed. With `--terms`,
-it has printed just the day for the two files that it read. The code is 0 exactly when no load was
-refused.
+just that ticket, for the bytes that it read and the options as they were parsed, and the ticket is
+for one crop, as above. With `--terms`, it has printed just the day for the two files that it read.
+The code is 0 exactly when no load was refused.
 
 The proofs assume that memory doesn't run out, and that Stet's libraries keep their own claims.
 
@@ -230,14 +242,16 @@ million loads, or with `--terms`, over 9 million that are each worth the most po
 - That good terms are accepted, which four steps are allowed, and reading a crop's order of
   deductions.
 - Parsing the options, opening the right file, and giving a ticket whenever both are good.
+- Which lines are named when there's no ticket, and that `--standard` refuses a fraction.
 - Repeating refusals on standard error, exit codes 2 and 3, and noticing that output was lost.
 
 One test generates terms and files, with any step, percentages of 4 decimals, and impossible,
 malformed, repeated and blank lines and rows of totals among the loads. It runs each in all six
 orders, and compares every word of the ticket and of standard error with separate arithmetic
 (src/main.tests). Others generate files with their columns in any order, quoted or not, and join
-them (src/loads.tests), or repeat lines with other quotes and spaces (src/ticket.tests). Another
-generates whole days, compares each ticket with what the options print, and works out the money
-separately (src/main.tests). The scripts in test/ run the built program on 200,000 loads, on those
-entered twice, on 200,000 farmers, on those entered again in capitals with a step, and on a full
-disk.
+them, or put any mix of spaces and quotes around a later heading's names (src/loads.tests). Others
+repeat lines with other quotes and spaces (src/ticket.tests), or mix crops (src/one_crop.tests).
+Another generates whole days, compares each ticket with what the options print, and works out the
+money separately (src/main.tests). The scripts in test/ run the built program on 200,000 loads, on
+those entered twice, on those with one crop and with two, on 200,000 farmers, on those entered again
+in capitals with a step, and on a full disk.
