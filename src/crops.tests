@@ -1,10 +1,10 @@
 import ./sheet { BadFile }
 
 const heading = "crop,standard,shrink,handling,pounds-per-bushel,order,price,drying\n"
-const corn = "corn,15,1.4,0.5,56,\"dockage,moisture,handling\",4.25,0.04\n"
+const corn_line = "corn,15,1.4,0.5,56,\"dockage,moisture,handling\",4.25,0.04\n"
 
 fn corn_with(column: Str, cell: Str) -> Text {
-  var cells = split_cells(corn.trim())
+  var cells = split_cells(corn_line.trim())
   cells[find_column(split_cells(heading.trim()), column)] = cell
   heading + cells.map(text => "\"{text}\"").join(",")
 }
@@ -76,11 +76,11 @@ test "the order follows its option's rule" {
 }
 
 fn step_of(cell: Str) -> MoistureStep? {
-  read("Moisture-Step,{heading}\"{cell}\",{corn}").by_name["corn"].terms.moisture_step
+  read("Moisture-Step,{heading}\"{cell}\",{corn_line}").by_name["corn"].terms.moisture_step
 }
 
 test "a crop has a step only if its cell has one" {
-  expect read(heading + corn).by_name["corn"].terms.moisture_step is none
+  expect read(heading + corn_line).by_name["corn"].terms.moisture_step is none
   expect step_of("") is none and step_of(" ") is none
   expect step_of("0.10") == 0.1 and step_of(".25") == 0.25
   expect step_of("0.5%") == 0.5 and step_of("1") == 1
@@ -108,19 +108,19 @@ test "any other heading with step in it is a bad line, even beside the right one
 }
 
 test "other extra columns are ignored, whatever is under them" {
-  expect read("moisture,steep,{heading}1,no step,{corn}").by_name.values()
-    == read(heading + corn).by_name.values()
+  expect read("moisture,steep,{heading}1,no step,{corn_line}").by_name.values()
+    == read(heading + corn_line).by_name.values()
 }
 
 test "one bad line spoils the file" {
   (line, reason) = each(
-    (corn.replace("corn", " "), "the crop has no name"),
-    (corn.replace("corn", "CORN"), "crop \"CORN\" already has terms on line 2"),
-    (corn.replace("\"", ""), "the line has 10 cells, and the heading has 8"),
+    (corn_line.replace("corn", " "), "the crop has no name"),
+    (corn_line.replace("corn", "CORN"), "crop \"CORN\" already has terms on line 2"),
+    (corn_line.replace("\"", ""), "the line has 10 cells, and the heading has 8"),
     (Text("oats"), "the line has 1 cell, and the heading has 8"),
     (Text("\"oats"), "a quote isn't closed"),
   )
-  expect read("{heading}{corn}\n{line}") fails BadFile { reason: "line 4: {reason}" }
+  expect read("{heading}{corn_line}\n{line}") fails BadFile { reason: "line 4: {reason}" }
 }
 
 test "a file needs text and its headings, but no crops" {

@@ -1,11 +1,6 @@
 // The long cases are the owner's.
 
-const three_crops = """
-  crop,standard,shrink,handling,pounds-per-bushel,order,price,drying
-  corn,15,1.4,0.5,56,"dockage,moisture,handling",4.25,0.04
-  soybeans,13,1.5,0,60,"moisture,dockage,handling",10.1,0.055
-  wheat,13.5,1.2,0.25,60,"dockage,handling,moisture",6,0
-  """
+import ./samples { day_heading, three_crops }
 
 fn day_for(file: Str, terms_file: Str = three_crops) -> Day {
   write(loads.read(file, :whole_day), crops.read(terms_file))
@@ -446,15 +441,13 @@ test "each crop has its own moisture step, or none" {
   expect day.text.ends_with("Total of 3 loads\n  Amount due        $16,831.10\n")
 }
 
-const heading = "load,farmer,crop,loaded,empty,moisture,dockage\n"
-
 test "a day with no lines has only its summary" {
-  expect day_for(heading).text
+  expect day_for(day_heading).text
     == "DAY SUMMARY\n\nTotal of 0 loads\n  Amount due             $0.00\n"
 }
 
 test "an unknown crop can't break a page" {
-  expect day_for("{heading},Ann,a\u{c}b,2,1,15,0").text.starts_with("""
+  expect day_for("{day_heading},Ann,a\u{c}b,2,1,15,0").text.starts_with("""
     NOT ON ANY TICKET
 
     Line 2
@@ -466,7 +459,7 @@ test "an unknown crop can't break a page" {
 
 test "a line that differs only in the case of its farmer or crop is a repeat" {
   day = day_for(
-    heading + """
+    day_heading + """
       a1,Hill Farm,corn,80000,26000,18.5,2
       a1,HILL FARM,corn,80000,26000,18.5,2
       a1,Hill Farm,Corn,80000,26000,18.5,2

@@ -1,14 +1,6 @@
 // The expected figures were worked out by hand.
 
-const corn = Terms {
-  standard: 15,
-  shrink_per_point: 1.4,
-  handling: 0.5,
-  pounds_per_bushel: 56,
-  order: [:dockage, :moisture, :handling],
-}
-
-const wet_load = Load { loaded: 80_000, empty: 26_000, moisture: 18.5, dockage: 2 }
+import ./samples { corn, priced, steep, wet_load }
 
 fn deducted(load: Load, terms: Terms) -> List<Int> {
   settle(load, terms).steps.map(step => Int(step.pounds))
@@ -48,7 +40,6 @@ test "half a pound and half a hundredth of a bushel round up" {
 }
 
 test "shrink may take the whole load, but no more" {
-  steep = Terms { ..corn, shrink_per_point: 2.5 }
   expect settle(Load { ..wet_load, moisture: 55 }, steep).payable == 0
   expect settle(Load { ..wet_load, moisture: 55.0001 }, steep) fails TooWet {}
 }
@@ -58,10 +49,6 @@ test "the heaviest load and the lightest bushel don't overflow" {
   expect settle(heaviest, Terms { ..corn, handling: 0, pounds_per_bushel: 0.01 }).bushels
     == 99_999_900
   expect settle(Load { ..heaviest, dockage: 100 }, corn).payable == 0
-}
-
-fn priced(price: Price, drying_per_point: Price) -> Terms {
-  Terms { ..corn, pricing: Pricing { price, drying_per_point } }
 }
 
 test "drying comes off the price in proportion, and only above the standard" {

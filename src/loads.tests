@@ -1,5 +1,4 @@
-const heading = "load,loaded,empty,moisture,dockage\n"
-const wet_load = Load { loaded: 80_000, empty: 26_000, moisture: 18.5, dockage: 2 }
+import ./samples { heading, wet_load }
 
 fn readings_of(line: Str) -> Readings { read("{heading}{line}")[0].readings }
 
@@ -154,7 +153,7 @@ test "a load with unreal moisture is only refused, even if its note is like a he
   expect rows.map(row => row.readings) == [:impossible(reason)]
 }
 
-const day_heading = "Crop,FARMER,{heading}"
+const crop_first_heading = "Crop,FARMER,{heading}"
 
 test "a day's row has its farmer and crop, if it has a cell for each heading" {
   lines = """
@@ -164,7 +163,7 @@ test "a day's row has its farmer and crop, if it has a cell for each heading" {
     corn,Hill,D,80000,26000,18.5,2,
     corn,Hill,"E,80000,26000,18.5,2
     """
-  expect read(day_heading + lines, :whole_day).map(row => row.account) == [
+  expect read(crop_first_heading + lines, :whole_day).map(row => row.account) == [
     Account { farmer: "Ridge, Inc", crop: "Corn" },
     Account { farmer: "", crop: "" },
     none,
@@ -186,15 +185,15 @@ test "only a day's file needs one column each for the farmer and the crop" {
 
 test "a later heading that moves the farmer or the crop stops any file" {
   scope = each(Scope.all)
-  expect read("{day_heading}farmer,crop,{heading}", scope) fails BadFile {
+  expect read("{crop_first_heading}farmer,crop,{heading}", scope) fails BadFile {
     reason: "line 2: this heading's columns aren't the same as the first heading's",
   }
 
-  expect read(day_heading.repeat(2), scope).size == 1
+  expect read(crop_first_heading.repeat(2), scope).size == 1
 }
 
 test "farmer and crop are among the usual names only in a day's file" {
-  file = "{day_heading}farmer,crop,truck,gross,tare,moisture,chaff\n"
+  file = "{crop_first_heading}farmer,crop,truck,gross,tare,moisture,chaff\n"
   expect read(file, :whole_day) fails BadFile {
     reason: "line 2: this heading's columns aren't the same as the first heading's",
   }
@@ -311,7 +310,8 @@ fn expect_to_stop_at(line: Int, file: Str, scope: Scope = :one_ticket) {
 }
 
 test "nothing around its names hides a later heading" (paddings: [Padded; 7]) {
-  (first, scope) = each((Text(heading), Scope.one_ticket), (Text(day_heading), Scope.whole_day))
+  (first, scope) =
+    each((Text(heading), Scope.one_ticket), (Text(crop_first_heading), Scope.whole_day))
   for names in with_three_kept(first) {
     later = List.filled_by(names.size, at => paddings[at].around(names[at])).join(",")
     expect_to_stop_at(2, "{first}{later}\n", scope)

@@ -1,13 +1,13 @@
 // These tests run the real main on a simulated machine.
 import server/scenarios { CommandResult, run_command, start_command, write_file }
+import ./samples { day_heading, heading, three_crops }
 
-const heading = "load,loaded,empty,moisture,dockage\n"
-const wet_load = "101,80000,26000,18.5,2\n"
+const wet_line = "101,80000,26000,18.5,2\n"
 const rates = "--standard 15 --shrink 1.4 --handling 0.5 --pounds-per-bushel 56"
-const corn = "{rates} --order dockage,moisture,handling"
+const corn_options = "{rates} --order dockage,moisture,handling"
 
 fn with_tool(scene: fn()) {
-  scenarios.run(main, autostart: false, files: [("loads.csv", "{heading}{wet_load}")], scene)
+  scenarios.run(main, autostart: false, files: [("loads.csv", "{heading}{wet_line}")], scene)
 }
 
 fn stopped_with(message: Str) -> CommandResult {
@@ -16,16 +16,16 @@ fn stopped_with(message: Str) -> CommandResult {
 
 test "a file or standard input gives the same ticket" with scenarios {
   with_tool(() => {
-    result = run_command("loads.csv {corn}")
+    result = run_command("loads.csv {corn_options}")
     expect result.exit_code == 0 and result.stderr == ""
     expect result.stdout.contains("  Payable bushels       894.20 bu   50,075 / 56\n")
-    expect run_command("- {corn}", input: "{heading}{wet_load}") == result
+    expect run_command("- {corn_options}", input: "{heading}{wet_line}") == result
   })
 }
 
 test "a refused load is reported, and the others are still paid" with scenarios {
   with_tool(() => {
-    result = run_command("- {corn}", input: "{heading}100,500,900,15,1\n{wet_load}")
+    result = run_command("- {corn_options}", input: "{heading}100,500,900,15,1\n{wet_line}")
     expect result.exit_code == 1
     expect result.stderr
       == "grain-ticket: Load 100 (line 2): loaded weight 500 isn't above empty weight 900\n"
@@ -50,11 +50,11 @@ test "the order has to name each deduction once" with scenarios {
 test "terms that are missing, repeated or impossible give no ticket" with scenarios {
   with_tool(() => {
     expect run_command("loads.csv {rates}") == stopped_with("--order is needed (see --help)")
-    expect run_command("loads.csv {corn} --shrink 2")
+    expect run_command("loads.csv {corn_options} --shrink 2")
       == stopped_with("--shrink was given twice (see --help)")
-    expect run_command("loads.csv {corn.replace("1.4", "-1.4")}")
+    expect run_command("loads.csv {corn_options.replace("1.4", "-1.4")}")
       == stopped_with("--shrink must be 0 to 100 (see --help)")
-    expect run_command("loads.csv {corn.replace("56", "0")}")
+    expect run_command("loads.csv {corn_options.replace("56", "0")}")
       == stopped_with("--pounds-per-bushel must be more than 0 (see --help)")
   })
 }
@@ -66,7 +66,7 @@ test "terms with too many decimals are refused, and never rounded" with scenario
     ("--handling", "0.50001", 4),
     ("--pounds-per-bushel", "56.001", 2),
   )
-  var words = corn.words().list()
+  var words = corn_options.words().list()
   at = try words.find(option)
   words[at + 1] = value
   with_tool(() => {
@@ -79,8 +79,10 @@ test "terms with too many decimals are refused, and never rounded" with scenario
 test "--moisture-step rounds moisture up" with scenarios {
   step = each("0.5", ".50")
   with_tool(() => {
-    result =
-      run_command("- {corn} --moisture-step {step}", input: "{heading}101,80000,26000,18.2,2")
+    result = run_command(
+      "- {corn_options} --moisture-step {step}",
+      input: "{heading}101,80000,26000,18.2,2",
+    )
     expect result.exit_code == 0 and result.stderr == ""
     expect result.stdout.contains("Moisture is rounded up to a multiple of 0.5%\n")
     expect result.stdout.contains("  Moisture 18.2% (taken as 18.5%), dockage 2%\n")
@@ -91,14 +93,14 @@ test "--moisture-step rounds moisture up" with scenarios {
 test "a step has to be one of the four, given once, beside the five options" with scenarios {
   with_tool(() => {
     for step in ["0.3", "0", "-0.5", "0.05", "0.2", "0.5001", "0.75", "2"] {
-      expect run_command("loads.csv {corn} --moisture-step {step}")
+      expect run_command("loads.csv {corn_options} --moisture-step {step}")
         == stopped_with("--moisture-step: must be 0.1, 0.25, 0.5 or 1 (see --help)")
     }
 
-    expect run_command("loads.csv {corn} --moisture-step 0.50001") == stopped_with(
+    expect run_command("loads.csv {corn_options} --moisture-step 0.50001") == stopped_with(
       "--moisture-step has to be a number with at most 4 decimal places (see --help)"
     )
-    expect run_command("loads.csv {corn} --moisture-step 1 --moisture-step 1")
+    expect run_command("loads.csv {corn_options} --moisture-step 1 --moisture-step 1")
       == stopped_with("--moisture-step was given twice (see --help)")
     expect run_command("loads.csv --moisture-step 1")
       == stopped_with("--standard is needed (see --help)")
@@ -107,8 +109,9 @@ test "a step has to be one of the four, given once, beside the five options" wit
 
 test "a file that can't be read gives no ticket" with scenarios {
   with_tool(() => {
-    expect run_command("missing {corn}") == stopped_with("\"missing\": no such file or folder")
-    expect run_command("- {corn}", input: wet_load)
+    expect run_command("missing {corn_options}")
+      == stopped_with("\"missing\": no such file or folder")
+    expect run_command("- {corn_options}", input: wet_line)
       == stopped_with("line 1: there's no column headed load")
   })
 }
@@ -116,7 +119,7 @@ test "a file that can't be read gives no ticket" with scenarios {
 test "two files that were joined give no ticket if their columns differ" with scenarios {
   other_file = "load,loaded,empty,dockage,moisture\n102,80000,26000,2,18.5\n"
   with_tool(() => {
-    expect run_command("- {corn}", input: "{heading}{wet_load}{other_file}")
+    expect run_command("- {corn_options}", input: "{heading}{wet_line}{other_file}")
       == stopped_with("line 3: this heading's columns aren't the same as the first heading's")
   })
 }
@@ -132,7 +135,7 @@ test "spaces outside its quotes don't hide a later heading" with scenarios {
     """
   stopped = stopped_with("line 3: this heading can't be split: an unquoted cell contains a quote")
   with_tool(() => {
-    expect run_command("- {corn}", input: "{heading}{wet_load}{other_file}") == stopped
+    expect run_command("- {corn_options}", input: "{heading}{wet_line}{other_file}") == stopped
     expect run_day(day_file + other_day) == stopped
   })
 }
@@ -145,29 +148,20 @@ test "joined files give no ticket if their ignored columns are in another order"
     1,80000,26000,18.5,2,9:00,1/5
     """
   with_tool(() => {
-    expect run_command("- {corn}", input: joined)
+    expect run_command("- {corn_options}", input: joined)
       == stopped_with("line 3: this heading's columns aren't the same as the first heading's")
   })
 }
 
 test "a reader that goes away ends the tool with 141" with scenarios {
   with_tool(() => {
-    process = start_command("loads.csv {corn}")
+    process = start_command("loads.csv {corn_options}")
     process.close_output()
     expect process.wait_for_exit(1m) == 141
   })
 }
 
-const day_file =
-  "load,farmer,crop,loaded,empty,moisture,dockage\n" + "101,Hill Farm,corn,80000,26000,18.5,2\n"
-
-const three_crops = """
-  crop,standard,shrink,handling,pounds-per-bushel,order,price,drying
-  corn,15,1.4,0.5,56,"dockage,moisture,handling",4.25,0.04
-  soybeans,13,1.5,0,60,"moisture,dockage,handling",10.1,0.055
-  wheat,13.5,1.2,0.25,60,"dockage,handling,moisture",6,0
-
-  """
+const day_file = "{day_heading}101,Hill Farm,corn,80000,26000,18.5,2\n"
 
 fn run_day(file: Str, terms_file: Str = three_crops) -> CommandResult {
   write_file("terms.csv", terms_file)
@@ -189,7 +183,7 @@ test "--terms settles a day, from a file or standard input" with scenarios {
 test "without --terms, loads of two crops give no ticket" with scenarios {
   others = "102,Creek Farm,corn,61240,24180,13.9,0.8\n103,Hill Farm,soybeans,80000,26000,15,1\n"
   with_tool(() => {
-    expect run_command("- {corn}", input: day_file + others) == stopped_with(
+    expect run_command("- {corn_options}", input: day_file + others) == stopped_with(
       "line 2 has crop \"corn\" and line 4 has \"soybeans\", so give each its terms with --terms"
     )
   })
@@ -206,11 +200,11 @@ test "farmers may share a ticket, and only paid loads' crops count" with scenari
     ,Total,,all,291240,102180,16,1
     """
   with_tool(() => {
-    result = run_command("- {corn}", input: joined)
+    result = run_command("- {corn_options}", input: joined)
     expect result.exit_code == 1
     expect result.stdout.contains("Total of 3 loads, leaving out 3 REFUSED\n")
     expect result.stdout.ends_with(" 2,310.54 bu   the sum of the loads' bushels\n")
-    expect result == run_command("- {corn}", input: joined.replace("rop,", "rate,"))
+    expect result == run_command("- {corn_options}", input: joined.replace("rop,", "rate,"))
   })
 }
 
@@ -226,7 +220,7 @@ test "a line with no ticket is reported, and the others are still paid" with sce
 
 test "--terms can't be given with another term, twice or as -" with scenarios {
   with_tool(() => {
-    for option in "{corn} --moisture-step 0.5".words().list().chunks(2) {
+    for option in "{corn_options} --moisture-step 0.5".words().list().chunks(2) {
       expect run_command("loads.csv --terms terms.csv {option.join(" ")}")
         == stopped_with("--terms can't be given with {option[0]} (see --help)")
     }
@@ -282,7 +276,7 @@ test "a standard that was saved as a fraction gives no output" with scenarios {
   with_tool(() => {
     expect run_day(day_file, three_crops.replace("15,1.4,0.5", "0.15,0.014,0.005"))
       == stopped_with("terms.csv: line 2: standard \"0.15\" isn't 0, or a percentage from 1 to 100")
-    expect run_command("loads.csv {corn.replace("15", "0.9999")}")
+    expect run_command("loads.csv {corn_options.replace("15", "0.9999")}")
       == stopped_with("--standard: must be 0, or a percentage from 1 to 100 (see --help)")
   })
 }

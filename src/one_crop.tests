@@ -1,10 +1,4 @@
-const steep = Terms {
-  standard: 15,
-  shrink_per_point: 2.5,
-  handling: 0.5,
-  pounds_per_bushel: 56,
-  order: [:dockage, :moisture, :handling],
-}
+import ./samples { steep }
 
 // Returns why there's no ticket, if there isn't.
 fn fault_in(crop_headings: Str, lines: [Text]) -> Text? {

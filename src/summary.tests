@@ -1,3 +1,5 @@
+import ./samples { heading }
+
 const terms_file = """
   crop,standard,shrink,handling,pounds-per-bushel,order,price,drying
   wheat,15,0,0,60,"dockage,moisture,handling",6,0
@@ -7,7 +9,7 @@ const terms_file = """
 
 test "the summary has the crops with a ticket in the terms' order, then the farmers" {
   known = crops.read(terms_file)
-  rows = loads.read("load,loaded,empty,moisture,dockage\nA,50000,20000,15,0\nB,1,2,15,0")
+  rows = loads.read("{heading}A,50000,20000,15,0\nB,1,2,15,0")
   var summary = Summary()
   for (farmer, crop, lines) in [("Zed", "corn", 2), ("A\u{c}", "wheat", 1), ("A\u{c}", "corn", 1)] {
     summary.add(Account { farmer, crop }, ticket.write(rows[..lines], known.by_name[crop].terms))

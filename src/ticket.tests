@@ -1,17 +1,7 @@
-import ./grain { Price, Pricing }
+import ./samples { corn, heading, priced, steep }
 
-const corn = Terms {
-  standard: 15,
-  shrink_per_point: 1.4,
-  handling: 0.5,
-  pounds_per_bushel: 56,
-  order: [:dockage, :moisture, :handling],
-}
-
-const steep = Terms { ..corn, shrink_per_point: 2.5 }
-
-fn ticket_for(lines: Str, terms: Terms = corn) -> Ticket {
-  write(loads.read("load,loaded,empty,moisture,dockage\n{lines}"), terms)
+fn ticket_for(lines: Str, terms: Terms = corn, under: Str = heading) -> Ticket {
+  write(loads.read(under + lines), terms)
 }
 
 test "a ticket shows the terms, and the working for each load" {
@@ -225,10 +215,6 @@ test "too much shrink goes by the rounded moisture, and the limits by the readin
   ]
 }
 
-fn priced(price: Price, drying_per_point: Price) -> Terms {
-  Terms { ..corn, pricing: Pricing { price, drying_per_point } }
-}
-
 fn amount_lines(ticket: Ticket) -> List<Text> {
   ticket.text.lines().filter(line => line.starts_with("  Amount due")).map(line => Text(line))
 }
@@ -294,10 +280,9 @@ fn Entered.text(self) -> Text {
   List.filled_by(7, at => @styles[at].written(@entry.cells[at])).join(",")
 }
 
-fn ticket_of(lines: [Entered]) -> Ticket {
-  text = lines.map(line => line.text()).join("\n")
-  write(loads.read("load,loaded,empty,moisture,dockage,farm,note\n{text}"), corn)
-}
+const noted_heading = "load,loaded,empty,moisture,dockage,farm,note\n"
+
+fn text_of(lines: [Entered]) -> Text { lines.map(line => line.text()).join("\n") }
 
 test "each different line is paid once, and its repeats point to it" (lines: List<Entered>) {
   var repeats = List<Text>()
@@ -306,7 +291,7 @@ test "each different line is paid once, and its repeats point to it" (lines: Lis
     repeats.push("Load {line.entry.cells[0]} (line {at + 2}): this line repeats line {first + 2}")
   }
 
-  ticket = ticket_of(lines)
+  ticket = ticket_for(text_of(lines), under: noted_heading)
   expect ticket.refusals == repeats
   expect ticket.totals.loads == Entry.all.count(entry => lines.any(line => line.entry == entry))
 }
@@ -315,12 +300,12 @@ test "repeating a line anywhere never changes the totals" (
   lines: List<Entered>,
   styles: [Style; 7],
 ) {
-  totals = ticket_of(lines).totals
+  totals = ticket_for(text_of(lines), under: noted_heading).totals
   for line in lines.first_items(3) {
     for place in 0..=lines.size {
       var longer = copy lines
       longer.insert(place, Entered { ..line, styles })
-      expect ticket_of(longer).totals == totals
+      expect ticket_for(text_of(longer), under: noted_heading).totals == totals
     }
   }
 }
