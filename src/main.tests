@@ -14,6 +14,10 @@ fn stopped_with(message: Str) -> CommandResult {
   CommandResult { exit_code: 2, stderr: "grain-ticket: {message}\n" }
 }
 
+fn lines_with(words: [Str], text: Str) -> List<Text> {
+  text.lines().filter(line => words.any(word => line.contains(word))).map(line => Text(line))
+}
+
 test "a file or standard input gives the same ticket" with scenarios {
   with_tool(() => {
     result = run_command("loads.csv {corn_options}")
@@ -73,6 +77,31 @@ test "terms with too many decimals are refused, and never rounded" with scenario
     expect run_command("loads.csv {words.join(" ")}") == stopped_with(
       "{option} has to be a number with at most {places} decimal places (see --help)"
     )
+  })
+}
+
+test "a reading may have further zeros or an exponent, and a weight only zeros" with scenarios {
+  lines = """
+    1,"80,000",26000.0,18.50000,2
+    2,80000,26000,1e1,2
+    3,80000,26.000,18.5,2
+    4,8e4,26000,18.5,2
+    5,80000,26000,18.50001,2
+    """
+  with_tool(() => {
+    result = run_command("- {corn_options}", input: heading + lines)
+    expect result.exit_code == 1 and result.stderr.contains("26.000")
+    expect lines_with([", dockage", "REFUSED", "Payable bushels"], result.stdout) == [
+      "  Moisture 18.5%, dockage 2%",
+      "  Payable bushels       894.20 bu   50,075 / 56",
+      "  Moisture 10%, dockage 2%",
+      "  Payable bushels       940.27 bu   52,655 / 56",
+      "  REFUSED: empty weight \"26.000\" isn't whole pounds from 1 to 1,000,000",
+      "  REFUSED: loaded weight \"8e4\" isn't whole pounds from 1 to 1,000,000",
+      "  REFUSED: moisture \"18.50001\" isn't a percentage from 1 to 60, with up to 4 decimals",
+      "Total of 2 loads, leaving out 3 REFUSED",
+      "  Payable bushels     1,834.47 bu   the sum of the loads' bushels",
+    ]
   })
 }
 
@@ -153,6 +182,29 @@ test "joined files give no ticket if their ignored columns are in another order"
   })
 }
 
+test "a later heading with just three names is found, though one is stuck to a load"
+    with scenarios {
+  lines = "1,80000,26000,18.5,2load,gross,tare,dockage,moisture\n2,80000,26000,2,18.5\n"
+  with_tool(() => {
+    expect run_command("- {corn_options}", input: heading + lines)
+      == stopped_with("line 2: this heading's columns aren't the same as the first heading's")
+  })
+}
+
+test "a load's note doesn't make it a heading, even if its moisture is unreal" with scenarios {
+  file = """
+    load,loaded,empty,moisture,dockage,note
+    1,80000,26000,0.185,2,"loaded, empty, moisture, dockage"
+    2,80000,26000,18.5,2,"loaded, empty, moisture, dockage"
+    """
+  with_tool(() => {
+    result = run_command("- {corn_options}", input: file)
+    expect result.exit_code == 1 and result.stderr.contains("Load 1 (line 2): moisture \"0.185\"")
+    expect result.stdout.contains("Total of 1 load, leaving out 1 REFUSED\n")
+    expect result.stdout.ends_with(" 894.20 bu   the sum of the loads' bushels\n")
+  })
+}
+
 test "a reader that goes away ends the tool with 141" with scenarios {
   with_tool(() => {
     process = start_command("loads.csv {corn_options}")
@@ -189,6 +241,22 @@ test "without --terms, loads of two crops give no ticket" with scenarios {
   })
 }
 
+test "loads that fill different columns of crops have to name the same crop" with scenarios {
+  file = """
+    load,loaded,empty,moisture,dockage,crop,Crop
+    1,80000,26000,18.5,2,corn,
+    2,61240,24180,13.9,0.8,,CORN
+    """
+  with_tool(() => {
+    result = run_command("- {corn_options}", input: file)
+    expect result.exit_code == 0 and result.stderr == ""
+    expect result.stdout.ends_with(" 1,547.41 bu   the sum of the loads' bushels\n")
+    expect run_command("- {corn_options}", input: file.replace("CORN", "oats")) == stopped_with(
+      "line 2 has crop \"corn\" and line 3 has \"oats\", so give each its terms with --terms"
+    )
+  })
+}
+
 test "farmers may share a ticket, and only paid loads' crops count" with scenarios {
   joined = """
     date,load,farmer,crop,loaded,empty,moisture,dockage
@@ -215,6 +283,78 @@ test "a line with no ticket is reported, and the others are still paid" with sce
     expect result.stderr
       == "grain-ticket: Load 102 (line 3): there are no terms for crop \"oats\"\n"
     expect result.stdout.ends_with("leaving out 1 REFUSED\n  Amount due         $3,675.16\n")
+  })
+}
+
+test "a day reports its refusals in the printed order, with no control codes" with scenarios {
+  lines = """
+    1,Hill\u{1b}Farm,CORN,80000,26000,18.5,2
+    load,farmer,crop,loaded,empty,moisture,dockage
+    1,HILL\u{1b}FARM,corn,80000,26000,18.5,2
+    2,Creek Farm,Oats\u{1b},50000,20000,12,1
+    """
+  with_tool(() => {
+    result = run_day(day_heading + lines)
+    expect result.exit_code == 1
+    expect result.stderr.lines() == [
+      "grain-ticket: Load 1 (line 4): this line repeats line 2",
+      "grain-ticket: Load load (line 3): there are no terms for crop \"crop\"",
+      "grain-ticket: Load 2 (line 5): there are no terms for crop \"Oats\u{fffd}\"",
+    ]
+    expect lines_with(["Farmer", "Oats"], result.stdout) == [
+      "Farmer Hill\u{fffd}Farm, crop corn",
+      "  REFUSED: there are no terms for crop \"Oats\u{fffd}\"",
+      "Farmer Hill\u{fffd}Farm, 1 load, leaving out 1 REFUSED",
+    ]
+    expect result.stdout.ends_with("leaving out 3 REFUSED\n  Amount due         $3,675.16\n")
+  })
+}
+
+test "terms with only headings refuse every load" with scenarios {
+  with_tool(() => {
+    result = run_day("{day_heading}1,Hill Farm,Corn,80000,26000,18.5,2\n", three_crops.lines()[0])
+    expect result.exit_code == 1
+    expect result.stderr == "grain-ticket: Load 1 (line 2): there are no terms for crop \"Corn\"\n"
+    expect result.stdout == """
+      NOT ON ANY TICKET
+
+      Load 1 (line 2)
+        REFUSED: there are no terms for crop "Corn"
+      \u{c}
+      DAY SUMMARY
+
+      Total of 0 loads, leaving out 1 REFUSED
+        Amount due             $0.00
+
+      """
+  })
+}
+
+test "a price may have an exponent, and a step charges no drying on dry grain" with scenarios {
+  terms_file = """
+    crop,standard,shrink,handling,pounds-per-bushel,order,price,drying,moisture-step
+    corn,15.5,1.4,0.5,56,"dockage,moisture,handling",425e-2,0.04,1
+    """
+  lines = """
+    1,Hill Farm,corn,80000,26000,14.2,2
+    2,Hill Farm,corn,80000,26000,15.2,2
+    3,Hill Farm,corn,80000,26000,15.5,2
+    4,Hill Farm,corn,80000,26000,15.6,2
+    """
+  with_tool(() => {
+    result = run_day(day_heading + lines, terms_file)
+    expect result.exit_code == 0 and result.stderr == ""
+    expect lines_with([", dockage", " x $"], result.stdout) == [
+      "  Moisture 14.2% (taken as 15%), dockage 2%",
+      "  Amount due         $3,996.15      940.27 x $4.25",
+      "  Moisture 15.2%, dockage 2%",
+      "  Amount due         $3,996.15      940.27 x $4.25",
+      "  Moisture 15.5%, dockage 2%",
+      "  Amount due         $3,996.15      940.27 x $4.25",
+      "  Moisture 15.6% (taken as 16%), dockage 2%",
+      "  Amount due         $3,949.55      933.70 x $4.23 ($4.25 less 0.5 over x $0.04)",
+    ]
+    expect result.stdout.ends_with("Total of 4 loads\n  Amount due        $15,938.00\n")
   })
 }
 
