@@ -28,14 +28,14 @@ pub type Rate = Decimal(8) where 0 <= it <= 100
 
 const whole = 10_000_000_000  // 100%, in a Rate's units
 
-pub type Deduction = dockage | moisture | handling
+pub type DeductionKind = dockage | moisture | handling
 
 // There are three deductions, so three different ones are each of them once.
-pub type Order = [Deduction; 3] where it[0] != it[1] and it[0] != it[2] and it[1] != it[2]
+pub type Order = [DeductionKind; 3] where it[0] != it[1] and it[0] != it[2] and it[1] != it[2]
 
 // Reads an order such as "dockage,moisture,handling".
 pub fn parse_order(text: Str) -> Order? {
-  [a, b, c] = text.split(',').map(word => Deduction.from_name(word.trim())) else return none
+  [a, b, c] = text.split(',').map(word => DeductionKind.from_name(word.trim())) else return none
   Order.of([try a, try b, try c])
 }
 
@@ -61,18 +61,19 @@ pub data Load { loaded: ScaleWeight, empty: ScaleWeight, moisture: Moisture, doc
   where empty < loaded
 
 // One deduction: `rate` percent of `base`, which comes to `pounds`.
-pub data Step { deduction: Deduction, base: Pounds, rate: Rate, pounds: Pounds }
+pub data Deduction { kind: DeductionKind, base: Pounds, rate: Rate, pounds: Pounds }
 
 pub data Payment { price: LoadPrice, drying_exceeds_price: Bool, amount: Dollars }
 
 pub type Settlement {
   pub readonly delivered: Pounds,
-  pub readonly steps: [Step; 3],
+  pub readonly deductions: [Deduction; 3],
   pub readonly payable: Pounds,
   pub readonly bushels: Bushels,
   pub readonly payment: Payment?,
 }
-  claim @steps[0].pounds + @steps[1].pounds + @steps[2].pounds + @payable == @delivered
+  claim @deductions[0].pounds + @deductions[1].pounds + @deductions[2].pounds + @payable
+    == @delivered
 
 // The load's moisture shrink would be more than its whole weight.
 pub data TooWet {}
@@ -106,8 +107,8 @@ pub fn points_over_standard(load: Load, terms: Terms) -> Percent {
   if moisture > terms.standard { moisture - terms.standard } else { 0 }
 }
 
-fn rate_of(deduction: Deduction, load: Load, terms: Terms) -> Rate {
-  units = match deduction {
+fn rate_of(kind: DeductionKind, load: Load, terms: Terms) -> Rate {
+  units = match kind {
     :dockage => load.dockage.units * 10_000
     :moisture => points_over_standard(load, terms).units * terms.shrink_per_point.units
     :handling => terms.handling.units * 10_000
@@ -117,9 +118,9 @@ fn rate_of(deduction: Deduction, load: Load, terms: Terms) -> Rate {
   Rate.units(units)
 }
 
-fn deduct(deduction: Deduction, base: Pounds, load: Load, terms: Terms) -> Step {
-  rate = rate_of(deduction, load, terms)
-  Step { deduction, base, rate, pounds: (base * rate.units + whole / 2) / whole }
+fn deduct(kind: DeductionKind, base: Pounds, load: Load, terms: Terms) -> Deduction {
+  rate = rate_of(kind, load, terms)
+  Deduction { kind, base, rate, pounds: (base * rate.units + whole / 2) / whole }
 }
 
 fn to_bushels(pounds: Pounds, per_bushel: PoundsPerBushel) -> Bushels {
@@ -144,8 +145,8 @@ spec fn stated_points(load: Load, terms: Terms) -> Int {
 }
 
 // The rate that SPEC.md gives each deduction, in hundred-millionths of a percent.
-spec fn stated_rate(deduction: Deduction, load: Load, terms: Terms) -> Int {
-  match deduction {
+spec fn stated_rate(kind: DeductionKind, load: Load, terms: Terms) -> Int {
+  match kind {
     :dockage => 10_000 * load.dockage.units
     :moisture => stated_points(load, terms) * terms.shrink_per_point.units
     :handling => 10_000 * terms.handling.units
@@ -168,16 +169,16 @@ spec fn is_nearest(rounded: Int, numerator: Int, denominator: Int) -> Bool {
 }
 
 spec fn is_as_stated(
-  step: Step,
   deduction: Deduction,
+  kind: DeductionKind,
   base: Int,
   load: Load,
   terms: Terms,
 ) -> Bool {
-  step.deduction == deduction
-    and step.base == base
-    and step.rate.units == stated_rate(deduction, load, terms)
-    and is_nearest(step.pounds, base * step.rate.units, 100 * 100_000_000)
+  deduction.kind == kind
+    and deduction.base == base
+    and deduction.rate.units == stated_rate(kind, load, terms)
+    and is_nearest(deduction.pounds, base * deduction.rate.units, 100 * 100_000_000)
 }
 
 // Each deduction is rounded before it's subtracted, so the ticket's figures are the ones that were
@@ -189,7 +190,7 @@ pub fn settle(load: Load, terms: Terms) -> Settlement {
 
   // Each deduction comes off the weight left by the one before, in the stated order.
   claim if succeeds {
-    [a, b, c] = result.steps
+    [a, b, c] = result.deductions
     is_as_stated(a, terms.order[0], result.delivered, load, terms)
       and is_as_stated(b, terms.order[1], result.delivered - a.pounds, load, terms)
       and is_as_stated(c, terms.order[2], result.delivered - a.pounds - b.pounds, load, terms)
@@ -197,7 +198,7 @@ pub fn settle(load: Load, terms: Terms) -> Settlement {
 
   claim if succeeds { 0 <= result.payable <= load.loaded - load.empty }
   claim if load.moisture <= terms.standard {
-    succeeds and every step in result.steps { step.deduction != :moisture or step.pounds == 0 }
+    succeeds and every taken in result.deductions { taken.kind != :moisture or taken.pounds == 0 }
   }
 
   // Both units are hundredths.
@@ -227,7 +228,7 @@ pub fn settle(load: Load, terms: Terms) -> Settlement {
   bushels = to_bushels(payable, terms.pounds_per_bushel)
   payment =
     terms.pricing.map(pricing => pay_for(bushels, points_over_standard(load, terms), pricing))
-  Settlement { delivered, steps: [first, second, third], payable, bushels, payment }
+  Settlement { delivered, deductions: [first, second, third], payable, bushels, payment }
 }
 
 // Drier grain earns nothing extra. `other` may be the standard itself.
@@ -282,11 +283,11 @@ pub proof fn a_worse_load_never_pays_more(better: Load, worse: Load, terms: Term
 
   wetter_grain_is_charged_no_less(better, worse, terms)
   if settle(worse, terms) succeeds {
-    more = settle(better, terms).steps
-    less = settle(worse, terms).steps
-    worse_step_leaves_no_more(more[0], less[0])
-    worse_step_leaves_no_more(more[1], less[1])
-    worse_step_leaves_no_more(more[2], less[2])
+    more = settle(better, terms).deductions
+    less = settle(worse, terms).deductions
+    a_worse_deduction_leaves_no_more(more[0], less[0])
+    a_worse_deduction_leaves_no_more(more[1], less[1])
+    a_worse_deduction_leaves_no_more(more[2], less[2])
   }
 }
 
@@ -296,13 +297,13 @@ proof fn wetter_grain_is_charged_no_less(better: Load, worse: Load, terms: Terms
   claim 0 <= stated_points(better, terms) <= stated_points(worse, terms)
 }
 
-proof fn worse_step_leaves_no_more(better: Step, worse: Step) {
+proof fn a_worse_deduction_leaves_no_more(better: Deduction, worse: Deduction) {
   require worse.base <= better.base, worse.rate >= better.rate
   require is_nearest(better.pounds, better.base * better.rate.units, whole)
   require is_nearest(worse.pounds, worse.base * worse.rate.units, whole)
 
   claim worse.base - worse.pounds <= better.base - better.pounds
 
-  // The worse step leaves no more before rounding, and rounding both alike can't reverse that.
+  // The worse deduction leaves no more before rounding, and rounding both alike can't reverse that.
   prove worse.base * (whole - worse.rate.units) <= better.base * (whole - better.rate.units)
 }

@@ -3,7 +3,7 @@
 import ./samples { corn, priced, steep, wet_load }
 
 fn deducted(load: Load, terms: Terms) -> List<Int> {
-  settle(load, terms).steps.map(step => Int(step.pounds))
+  settle(load, terms).deductions.map(deduction => Int(deduction.pounds))
 }
 
 test "each deduction comes off what the one before left" {
@@ -24,7 +24,7 @@ test "the deductions follow the stated order" {
 
 test "dry grain is paid as if it were at the standard" {
   at_standard = settle(Load { ..wet_load, moisture: 15 }, corn)
-  expect at_standard.steps[1].pounds == 0
+  expect at_standard.deductions[1].pounds == 0
   expect settle(Load { ..wet_load, moisture: 9 }, corn) == at_standard
 }
 
@@ -110,6 +110,6 @@ test "a step never carries dry grain over the standard" {
 
   load = Load { ..wet_load, moisture: each(Moisture(15.0001), 15.2, 15.5) }
   expect charged_moisture(load.moisture, terms) == load.moisture
-  expect settle(load, terms).steps[1].pounds == 0
+  expect settle(load, terms).deductions[1].pounds == 0
   expect settle(load, terms).payment?.price == 4.25
 }

@@ -24,7 +24,7 @@ data Options {
   pounds_per_bushel: PoundsPerBushel?,  // such as 56 for corn
   order: StatedOrder?,                  // dockage,moisture,handling in the order to take them
   moisture_step: MoistureStep?,         // round moisture up to a multiple of 0.1, 0.25, 0.5 or 1
-  terms: cli.File?,                     // each crop's terms and price, in place of those six
+  terms_file: cli.File?,                // each crop's terms and price, in place of those six
 }
 
 Options is cli.Cli {
@@ -35,7 +35,7 @@ Options is cli.Cli {
   pounds_per_bushel as "--pounds-per-bushel POUNDS",
   order as "--order A,B,C",
   moisture_step as "--moisture-step POINTS",
-  terms as "--terms FILE"
+  terms_file as "--terms FILE"
 }
 
 type StatedOrder { deductions: Order }
@@ -84,16 +84,16 @@ fn Options.first_ticket_option(self) -> Text? {
 }
 
 fn read_loads(options: Options, scope: loads.Scope) -> List<loads.Row> {
-  file = io.reader_or_stdin(options.file.path()).read_all() catch e {
+  loads_bytes = io.reader_or_stdin(options.file.path()).read_all() catch e {
     fail BadInput { message: "{e}" }
   }
 
-  loads.read(file, scope) catch e { fail BadInput { message: e.reason } }
+  loads.read(loads_bytes, scope) catch e { fail BadInput { message: e.reason } }
 }
 
 fn read_crops(terms_file: cli.File) -> crops.Crops {
-  file = io.read(terms_file.path()) catch e { fail BadInput { message: "{e}" } }
-  crops.read(file) catch e { fail BadInput { message: "{terms_file.text()}: {e.reason}" } }
+  terms_bytes = io.read(terms_file.path()) catch e { fail BadInput { message: "{e}" } }
+  crops.read(terms_bytes) catch e { fail BadInput { message: "{terms_file.text()}: {e.reason}" } }
 }
 
 // Returns the exit code.
@@ -125,7 +125,7 @@ fn print_day(options: Options, terms_file: cli.File) -> u8 {
 }
 
 fn run(options: Options) -> u8 {
-  if options.terms is some(terms_file) {
+  if options.terms_file is some(terms_file) {
     print_day(options, terms_file)
   } else {
     print_ticket(options)
@@ -148,30 +148,32 @@ fn main() -> u8 {
   // the terms that were given. It's 0 only if no load was refused.
   claim if result <= 1 {
     any cli.read<Options>(_, _, _, _, _) returned given {
-      given.terms is not none
-        or stated_terms(given) is some(terms) and any io.Reader.read_all(_, _) returned contents {
-          expected = ticket.write(loads.read(contents), terms)
-          io.printed() == expected.text.bytes and (result == 0) == expected.refusals.is_empty()
-        }
+      given.terms_file is not none
+        or stated_terms(given) is some(terms)
+          and any io.Reader.read_all(_, _) returned loads_bytes {
+            expected = ticket.write(loads.read(loads_bytes), terms)
+            io.printed() == expected.text.bytes and (result == 0) == expected.refusals.is_empty()
+          }
     }
   }
 
   // That ticket never pays two loads that name different crops.
   claim if result <= 1 {
     any cli.read<Options>(_, _, _, _, _) returned given {
-      given.terms is not none
-        or stated_terms(given) is some(terms) and any io.Reader.read_all(_, _) returned contents {
-          one_crop.holds(loads.read(contents), terms)
-        }
+      given.terms_file is not none
+        or stated_terms(given) is some(terms)
+          and any io.Reader.read_all(_, _) returned loads_bytes {
+            one_crop.holds(loads.read(loads_bytes), terms)
+          }
     }
   }
 
   // With --terms, the output is likewise the whole day, on the terms that were read.
   claim if result <= 1 {
     any cli.read<Options>(_, _, _, _, _) returned given {
-      given.terms is none or any io.read(_, _) returned terms {
-        any io.Reader.read_all(_, _) returned contents {
-          expected = day.write(loads.read(contents, :whole_day), crops.read(terms))
+      given.terms_file is none or any io.read(_, _) returned terms_bytes {
+        any io.Reader.read_all(_, _) returned loads_bytes {
+          expected = day.write(loads.read(loads_bytes, :whole_day), crops.read(terms_bytes))
           io.printed() == expected.text.bytes and (result == 0) == expected.refusals.is_empty()
         }
       }

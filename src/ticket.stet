@@ -1,6 +1,8 @@
 // Lays out the ticket, with the working beside each figure so that it can be checked by hand.
 import printf
-import ./grain { Bushels, Deduction, Dollars, Load, Moisture, Payment, Settlement, Step, Terms }
+import ./grain {
+  Bushels, DeductionKind, Dollars, Load, Moisture, Payment, Settlement, Deduction, Terms,
+}
 import ./loads { Account, Row }
 
 // `refusals` has a message for each load that the ticket shows as refused.
@@ -25,13 +27,13 @@ pub type Totals {
 fn Totals.add(edit self, settlement: Settlement) {
   @loads += 1
   @delivered += settlement.delivered
-  for at, step in settlement.steps { @deducted[at] += step.pounds }
+  for at, deduction in settlement.deductions { @deducted[at] += deduction.pounds }
   @payable += settlement.payable
   @bushels += settlement.bushels
   if settlement.payment is some(payment) { @amount += payment.amount }
 }
 
-table label(deduction: Deduction) -> Str {
+table label(kind: DeductionKind) -> Str {
   :dockage  => "Dockage"
   :moisture => "Moisture shrink"
   :handling => "Handling loss"
@@ -84,7 +86,7 @@ fn terms_section(terms: Terms, account: Account?) -> Text {
     text += "Price {price_shown(pricing.price)} a bushel, drying {drying} a point\n"
   }
 
-  order = terms.order.map(deduction => deduction.name).join(", ")
+  order = terms.order.map(kind => kind.name).join(", ")
   text += """
     Standard moisture {short(terms.standard)}%, shrink {short(terms.shrink_per_point)}% a point
     Handling loss {short(terms.handling)}%, {short(terms.pounds_per_bushel)} lb a bushel
@@ -99,9 +101,9 @@ fn terms_section(terms: Terms, account: Account?) -> Text {
   text
 }
 
-fn step_working(step: Step, load: Load, terms: Terms) -> Text {
-  share = "{short(step.rate)}% of {step.base.with_commas()}"
-  if step.deduction is not :moisture { return share }
+fn deduction_working(deduction: Deduction, load: Load, terms: Terms) -> Text {
+  share = "{short(deduction.rate)}% of {deduction.base.with_commas()}"
+  if deduction.kind is not :moisture { return share }
 
   points = grain.points_over_standard(load, terms)
   if points == 0 { return "not above the standard" }
@@ -127,8 +129,9 @@ fn settled_lines(load: Load, settlement: Settlement, terms: Terms) -> Text {
   add_pounds(edit text, "Loaded", load.loaded)
   add_pounds(edit text, "Empty", load.empty)
   add_pounds(edit text, "Delivered", settlement.delivered)
-  for step in settlement.steps {
-    add_pounds(edit text, label(step.deduction), step.pounds, step_working(step, load, terms))
+  for deduction in settlement.deductions {
+    working = deduction_working(deduction, load, terms)
+    add_pounds(edit text, label(deduction.kind), deduction.pounds, working)
   }
 
   add_pounds(edit text, "Payable weight", settlement.payable)
@@ -149,7 +152,7 @@ pub fn load_count(paid: Int, refused: Int) -> Text {
 fn totals_section(totals: Totals, refused: Size, terms: Terms) -> Text {
   var text = "\nTotal of {load_count(totals.loads, refused)}\n"
   add_pounds(edit text, "Delivered", totals.delivered)
-  for at, deduction in terms.order { add_pounds(edit text, label(deduction), totals.deducted[at]) }
+  for at, kind in terms.order { add_pounds(edit text, label(kind), totals.deducted[at]) }
   add_pounds(edit text, "Payable weight", totals.payable)
   add_bushels(edit text, totals.bushels, "the sum of the loads' bushels")
   if terms.pricing is not none {
@@ -292,9 +295,9 @@ pub spec fn cents_for(rows: [Row], terms: Terms) -> Int {
 spec fn is_sum(after: Totals, before: Totals, paid: Settlement) -> Bool {
   after.loads == before.loads + 1
     and after.delivered == before.delivered + paid.delivered
-    and after.deducted[0] == before.deducted[0] + paid.steps[0].pounds
-    and after.deducted[1] == before.deducted[1] + paid.steps[1].pounds
-    and after.deducted[2] == before.deducted[2] + paid.steps[2].pounds
+    and after.deducted[0] == before.deducted[0] + paid.deductions[0].pounds
+    and after.deducted[1] == before.deducted[1] + paid.deductions[1].pounds
+    and after.deducted[2] == before.deducted[2] + paid.deductions[2].pounds
     and after.payable == before.payable + paid.payable
     and after.bushels.units == before.bushels.units + paid.bushels.units
     and after.amount.units == before.amount.units + grain.cents_due(paid)
@@ -303,9 +306,9 @@ spec fn is_sum(after: Totals, before: Totals, paid: Settlement) -> Bool {
 spec fn are_totals_of(totals: Totals, rows: [Row], terms: Terms) -> Bool {
   totals.loads == rows.count(row => owed(row, terms) is not none)
     and totals.delivered == sum_of(rows, terms, paid => paid.delivered)
-    and totals.deducted[0] == sum_of(rows, terms, paid => paid.steps[0].pounds)
-    and totals.deducted[1] == sum_of(rows, terms, paid => paid.steps[1].pounds)
-    and totals.deducted[2] == sum_of(rows, terms, paid => paid.steps[2].pounds)
+    and totals.deducted[0] == sum_of(rows, terms, paid => paid.deductions[0].pounds)
+    and totals.deducted[1] == sum_of(rows, terms, paid => paid.deductions[1].pounds)
+    and totals.deducted[2] == sum_of(rows, terms, paid => paid.deductions[2].pounds)
     and totals.payable == sum_of(rows, terms, paid => paid.payable)
     and totals.bushels.units == sum_of(rows, terms, paid => paid.bushels.units)
     and totals.amount.units == sum_of(rows, terms, paid => grain.cents_due(paid))

@@ -19,14 +19,14 @@ pub data Buyer {
   shrink: ShrinkRate,
   handling: AnyPercent,
   per_bushel: BushelWeight,
-  step: Step? = none,
+  step: StepSize? = none,
 }
 
-pub table Step | units: Int {
-  tenth        | 1000
-  quarter      | 2500
-  half         | 5000
-  point        | 10_000
+pub table StepSize | units: Int {
+  tenth            | 1000
+  quarter          | 2500
+  half             | 5000
+  point            | 10_000
 }
 
 // What can go wrong with a truck's line.
@@ -429,7 +429,7 @@ test "each step is right at its edges" with scenarios {
     shrink: 23_000,
     handling: 5007,
     per_bushel: 5601,
-    step: each(Step.all),
+    step: each(StepSize.all),
   }
 
   var lines = List<Line>()
