@@ -2,8 +2,9 @@
 import printf
 import ./crops { Crops }
 import ./grain { Bushels, Dollars }
+import ./layout { add_amount, add_bushels, load_count }
 import ./loads { Account }
-import ./ticket { Ticket, add_amount, add_bushels, load_count }
+import ./ticket { Ticket }
 
 type Tally { paid: Int = 0, refused: Int = 0, bushels: Bushels = 0, amount: Dollars = 0 }
 
