@@ -1,7 +1,7 @@
 // Sorts a day's lines by farmer and crop, into a batch for each ticket.
 import ./crops { Crop, Crops }
 import ./loads { Account, Row }
-import ./ticket { Refusal }
+import ./ticket
 
 // A farmer is ordered and spelled by their first line that's on a ticket.
 pub data Farmer { line: Size, name: Text }
@@ -15,12 +15,23 @@ pub spec fn has_a_ticket(row: Row, known: Crops) -> Bool {
     and known.by_name.has(named.crop.lower_ascii())
 }
 
-// Why a row belongs on no ticket, or none if it belongs on one.
-pub fn why_no_ticket(row: Row, known: Crops) -> Refusal? {
+// Why a row belongs on no ticket.
+pub type NoTicket = malformed(Text) | no_farmer | row_of_totals | no_terms(crop: Text)
+
+pub fn NoTicket.wording(self) -> Text {
+  match self {
+    :malformed(fault) => fault
+    :no_farmer => "the load has no farmer"
+    :row_of_totals => ticket.Reason.row_of_totals.wording()
+    :no_terms(crop) => "there are no terms for crop \"{crop}\""
+  }
+}
+
+pub fn why_no_ticket(row: Row, known: Crops) -> NoTicket? {
   claim (result is none) == has_a_ticket(row, known)
 
   account = row.account else {
-    return if row.readings is :impossible(reason) { :impossible(reason) } else { :no_farmer }
+    return if row.readings is :impossible(reason) { :malformed(reason) } else { :no_farmer }
   }
 
   if account.farmer.is_empty() { return :no_farmer }

@@ -34,14 +34,14 @@ test "only the case of A to Z is ignored" {
 }
 
 test "a line with no ticket gets the first reason that applies, ahead of its other faults" {
-  (line, refusal) = each(
-    (",oats,\"A,1,2,wet,0", Refusal.impossible("a quote isn't closed")),
-    (",oats,A,1,2,wet", Refusal.impossible("the line has 6 cells, and the heading has 7")),
-    (",oats,,1,2,wet,0", Refusal.no_farmer),
-    ("GRAND total,oats,,1,2,wet,0", Refusal.row_of_totals),
-    ("Total Ag,Oats,total,1,2,wet,0", Refusal.no_terms("Oats")),
-    ("Ann,,A,2,1,15,0", Refusal.no_terms("")),
+  (line, reason) = each(
+    (",oats,\"A,1,2,wet,0", NoTicket.malformed("a quote isn't closed")),
+    (",oats,A,1,2,wet", NoTicket.malformed("the line has 6 cells, and the heading has 7")),
+    (",oats,,1,2,wet,0", NoTicket.no_farmer),
+    ("GRAND total,oats,,1,2,wet,0", NoTicket.row_of_totals),
+    ("Total Ag,Oats,total,1,2,wet,0", NoTicket.no_terms("Oats")),
+    ("Ann,,A,2,1,15,0", NoTicket.no_terms("")),
   )
-  expect why_no_ticket(rows_of(line)[0], crops.read(terms_file)) == refusal
+  expect why_no_ticket(rows_of(line)[0], crops.read(terms_file)) == reason
   expect outline(line).is_empty()
 }

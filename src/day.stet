@@ -2,24 +2,20 @@
 import ./batches { Batch }
 import ./crops { Crops }
 import ./loads { Account, Row }
+import ./refusal { Refusal }
 import ./summary { Summary }
-import ./ticket { Ticket, reason_shown, row_title }
+import ./ticket { Ticket }
 
-// `refusals` has a message for each line that the text shows as refused.
-pub type Day { pub readonly text: Text, pub readonly refusals: List<Text>, summary: Summary }
+// `refusals` are in the order that the text shows them.
+pub type Day { pub readonly text: Text, pub readonly refusals: List<Refusal>, summary: Summary }
 
 const page_break = "\u{c}\n"
 
-// A line that's on no ticket, as it's shown.
-type Stray { title: Text, reason: Text }
-
-fn strays_in(rows: [Row], known: Crops) -> List<Stray> {
+// The refusals of the rows that are on no ticket.
+fn strays_in(rows: [Row], known: Crops) -> List<Refusal> {
   claim result.size == rows.count(row => not batches.has_a_ticket(row, known))
 
-  rows.filter_map(row => {
-    refusal = try batches.why_no_ticket(row, known)
-    Stray { title: row_title(row), reason: reason_shown(refusal) }
-  })
+  rows.filter_map(row => Refusal(row, (try batches.why_no_ticket(row, known)).wording()))
 }
 
 fn account_of(batch: Batch) -> Account {
@@ -34,11 +30,11 @@ spec fn ticket_pages(tickets: [Ticket]) -> [u8] {
   tickets.flat_map(written => written.text.bytes + page_break.bytes)
 }
 
-spec fn stray_sections(strays: [Stray]) -> [u8] {
-  strays.flat_map(stray => "\n{stray.title}\n  REFUSED: {stray.reason}\n".bytes)
+spec fn stray_sections(strays: [Refusal]) -> [u8] {
+  strays.flat_map(stray => stray.section().bytes)
 }
 
-spec fn strays_page(strays: [Stray]) -> [u8] {
+spec fn strays_page(strays: [Refusal]) -> [u8] {
   if strays.size == 0 { return [] }
   "NOT ON ANY TICKET\n".bytes + stray_sections(strays) + page_break.bytes
 }
@@ -50,7 +46,7 @@ fn Day.add_ticket(edit self, account: Account, written: Ticket) {
   @summary.add(account, written)
 }
 
-fn Day.add_strays(edit self, strays: [Stray]) {
+fn Day.add_strays(edit self, strays: [Refusal]) {
   claim @text.bytes == (old @text).bytes + strays_page(strays)
   claim @refusals.size == (old @refusals).size + strays.size
 
@@ -61,8 +57,8 @@ fn Day.add_strays(edit self, strays: [Stray]) {
   for at, stray in strays {
     invariant @text.bytes == above + stray_sections(strays[..at])
 
-    @text += "\n{stray.title}\n  REFUSED: {stray.reason}\n"
-    @refusals.push("{stray.title}: {stray.reason}")
+    @text += stray.section()
+    @refusals.push(stray)
   }
 
   @text += page_break
@@ -84,7 +80,7 @@ spec fn is_summary_of(sums: Summary, all: [Batch]) -> Bool {
   }
 }
 
-spec fn is_laid_out(day: Day, tickets: [Ticket], strays: [Stray], summary_page: [u8]) -> Bool {
+spec fn is_laid_out(day: Day, tickets: [Ticket], strays: [Refusal], summary_page: [u8]) -> Bool {
   day.text.bytes == ticket_pages(tickets) + strays_page(strays) + summary_page
     and day.refusals.size == tickets.sum(written => written.refusals.size) + strays.size
 }

@@ -1,5 +1,6 @@
 // The long cases are the owner's.
 
+import ./refusal { messages }
 import ./samples { day_heading, three_crops }
 
 fn day_for(file: Str, terms_file: Str = three_crops) -> Day {
@@ -205,7 +206,7 @@ test "a refused line stays on its farmer's ticket, if it has one" {
     7,Grand Total,corn,490000,172000,16,1
     """
   day = day_for(file)
-  expect day.refusals == [
+  expect messages(day.refusals) == [
     "Load 102 (line 6): this line repeats line 3",
     "Load Subtotal (line 9): this is a row of totals, not a load",
     "Load 104 (line 5): moisture \"0.14\" isn't a percentage from 1 to 60, with up to 4 decimals",
@@ -466,7 +467,7 @@ test "a line that differs only in the case of its farmer or crop is a repeat" {
       A1,Hill Farm,corn,80000,26000,18.5,2
       """
   )
-  expect day.refusals
+  expect messages(day.refusals)
     == ["Load a1 (line 3): this line repeats line 2", "Load a1 (line 4): this line repeats line 2"]
   expect day.text.ends_with("""
     Farmer Hill Farm, 2 loads, leaving out 2 REFUSED
@@ -487,7 +488,7 @@ test "case still counts in another column, beyond A to Z, and without --terms" {
     ann,A,éa,corn,2,1,15,0
     ann,A,ANN,CORN,2,1,15,0
     """
-  expect day_for(file).refusals == ["Load A (line 6): this line repeats line 2"]
+  expect messages(day_for(file).refusals) == ["Load A (line 6): this line repeats line 2"]
 
   corn = crops.read(three_crops).by_name["corn"].terms
   expect ticket.write(loads.read(file), corn).totals.loads == 5

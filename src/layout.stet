@@ -1,5 +1,7 @@
-// How numbers and lines of figures are written, on a ticket or in the summary.
+// How numbers, titles and lines of figures are written, on any page.
+import printf
 import ./grain { Bushels, Dollars }
+import ./loads { Row }
 
 pub fn short<D: Decimal>(number: D) -> Text { number.text().without_trailing_zeros() }
 
@@ -40,4 +42,9 @@ pub fn price_shown<D: Decimal>(price: D) -> Text {
 pub fn load_count(paid: Int, refused: Int) -> Text {
   left_out = if refused > 0 { ", leaving out {refused.with_commas()} REFUSED" } else { "" }
   "{paid.with_noun("load")}{left_out}"
+}
+
+pub fn row_title(row: Row) -> Text {
+  if row.name.is_empty() { return "Line {row.line}" }
+  "Load {printf.replace_control_chars(row.name)} (line {row.line})"
 }

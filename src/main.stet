@@ -7,6 +7,7 @@ import ./day
 import ./grain { MoistureStep, Order, Percent, PoundsPerBushel, Standard, Terms }
 import ./loads
 import ./one_crop
+import ./refusal { Refusal }
 import ./ticket
 
 // Prints a ticket with the bushels payable on each truckload. FILE is a CSV file with the headings
@@ -97,12 +98,15 @@ fn read_crops(terms_file: cli.File) -> crops.Crops {
 }
 
 // Returns the exit code.
-fn print(text: Str, refusals: [Text]) -> u8 {
+fn print(text: Str, refusals: [Refusal]) -> u8 {
   io.with_stdout(add => add(text)) catch e {
     return report(exit_output_lost, "the ticket is incomplete: {e}")
   }
 
-  for refusal in refusals { Log.line("grain-ticket: {system.unquoted_line(refusal)}") }
+  for refused in refusals {
+    Log.line("grain-ticket: {system.unquoted_line(refused.message())}")
+  }
+
   if refusals.is_empty() { 0 } else { exit_loads_refused }
 }
 

@@ -3,13 +3,13 @@ import printf
 import ./grain {
   Bushels, DeductionKind, Dollars, Load, Moisture, Payment, Settlement, Deduction, Terms,
 }
-import ./layout { add_amount, add_bushels, add_pounds, load_count, price_shown, short }
+import ./layout { add_amount, add_bushels, add_pounds, load_count, price_shown, row_title, short }
 import ./loads { Account, Row }
+import ./refusal { Refusal }
 
-// `refusals` has a message for each load that the ticket shows as refused.
 pub type Ticket {
   pub readonly text: Text,
-  pub readonly refusals: List<Text>,
+  pub readonly refusals: List<Refusal>,
   pub readonly totals: Totals,
   paid_lines: Map<List<Text>, Size>,  // the number of each paid line, by its cells
 }
@@ -122,27 +122,15 @@ fn totals_section(totals: Totals, refused: Size, terms: Terms) -> Text {
   text
 }
 
-pub fn row_title(row: Row) -> Text {
-  if row.name.is_empty() { return "Line {row.line}" }
-  "Load {printf.replace_control_chars(row.name)} (line {row.line})"
-}
+// Why a row on a ticket isn't paid.
+pub type Reason = impossible(Text) | too_wet(Moisture) | row_of_totals | repeats(line: Size)
 
-pub type Refusal =
-  | impossible(reason: Text)
-  | too_wet(Moisture)
-  | row_of_totals
-  | repeats(line: Size)
-  | no_farmer
-  | no_terms(crop: Text)
-
-pub fn reason_shown(refusal: Refusal) -> Text {
-  match refusal {
-    :impossible(reason) => printf.replace_control_chars(reason)
+pub fn Reason.wording(self) -> Text {
+  match self {
+    :impossible(fault) => fault
     :too_wet(moisture) => "at {short(moisture)}% moisture, shrink would be more than the load"
     :row_of_totals => "this is a row of totals, not a load"
     :repeats(line) => "this line repeats line {line}"
-    :no_farmer => "the load has no farmer"
-    :no_terms(crop) => "there are no terms for crop \"{printf.replace_control_chars(crop)}\""
   }
 }
 
@@ -159,19 +147,18 @@ pub fn is_payable(row: Row, terms: Terms) -> Bool {
   not is_name_for_totals(row.name)
 }
 
-fn Ticket.refuse(edit self, row: Row, refusal: Refusal) {
-  shown = reason_shown(refusal)
-  @text += "  REFUSED: {shown}\n"
-  @refusals.push("{row_title(row)}: {shown}")
+fn Ticket.refuse(edit self, row: Row, reason: Reason) {
+  refused = Refusal(row, reason.wording())
+  @text += refused.section()
+  @refusals.push(refused)
 }
 
 fn Ticket.add(edit self, row: Row, terms: Terms) {
-  spec refusal = refusal_of(row, (old @paid_lines).get(row.cells), terms)
+  spec expected = reason_to_refuse(row, (old @paid_lines).get(row.cells), terms)
 
-  claim @text.bytes == (old @text).bytes + section_of(row, refusal, terms)
-  claim @refusals.map(message => message.bytes)
-    == (old @refusals).map(message => message.bytes) + announcement_of(row, refusal)
-  claim if refusal is none {
+  claim @text.bytes == (old @text).bytes + section_of(row, expected, terms)
+  claim @refusals == (old @refusals) + announcement_of(row, expected)
+  claim if expected is none {
     owed(row, terms) is some(paid) and is_sum(@totals, old @totals, paid)
   } else {
     @totals == old @totals
@@ -179,14 +166,13 @@ fn Ticket.add(edit self, row: Row, terms: Terms) {
 
   claim every cells: List<Text> {
     @paid_lines.get(cells)
-      == if refusal is none and cells == row.cells {
+      == if expected is none and cells == row.cells {
         row.line
       } else {
         (old @paid_lines).get(cells)
       }
   }
 
-  @text += "\n{row_title(row)}\n"
   load = match row.readings {
     :possible(load) => load
     :impossible(reason) => return @refuse(row, :impossible(reason))
@@ -200,6 +186,7 @@ fn Ticket.add(edit self, row: Row, terms: Terms) {
   if @paid_lines.get(row.cells) is some(line) { return @refuse(row, :repeats(line)) }
 
   @paid_lines[row.cells] = row.line
+  @text += "\n{row_title(row)}\n"
   @text += settled_lines(load, settlement, terms)
   @totals.add(settlement)
 }
@@ -226,7 +213,7 @@ spec fn line_with(cells: [Text], paid: [Row]) -> Size? {
 
 // Why a row has to be refused, if it does. `original` is the paid line above it that has the same
 // cells. A fault in its readings comes first.
-spec fn refusal_of(row: Row, original: Size?, terms: Terms) -> Refusal? {
+spec fn reason_to_refuse(row: Row, original: Size?, terms: Terms) -> Reason? {
   match row.readings {
     :impossible(reason) => :impossible(reason)
     :possible(load) if grain.settle(load, terms) fails =>
@@ -239,7 +226,11 @@ spec fn refusal_of(row: Row, original: Size?, terms: Terms) -> Refusal? {
 pub spec fn paid_rows(rows: [Row], terms: Terms) -> [Row] {
   last = rows.last() else return []
   above = paid_rows(rows[..rows.size - 1], terms)
-  if refusal_of(last, line_with(last.cells, above), terms) is none { above + [last] } else { above }
+  if reason_to_refuse(last, line_with(last.cells, above), terms) is none {
+    above + [last]
+  } else {
+    above
+  }
 }
 
 // The sum of one figure over the rows. A row that's owed nothing adds nothing.
@@ -275,36 +266,34 @@ spec fn are_totals_of(totals: Totals, rows: [Row], terms: Terms) -> Bool {
 }
 
 // A row's place on the ticket: its title, and then either its figures or a refusal.
-spec fn section_of(row: Row, refusal: Refusal?, terms: Terms) -> [u8] {
-  body = if refusal is some(why) {
-    "  REFUSED: {reason_shown(why)}\n".bytes
+spec fn section_of(row: Row, reason: Reason?, terms: Terms) -> [u8] {
+  if reason is some(why) {
+    Refusal(row, why.wording()).section().bytes
   } else if row.readings is :possible(load) and owed(row, terms) is some(settlement) {
-    settled_lines(load, settlement, terms).bytes
+    "\n{row_title(row)}\n".bytes + settled_lines(load, settlement, terms).bytes
   } else {
     []
   }
-
-  "\n{row_title(row)}\n".bytes + body
 }
 
-spec fn announcement_of(row: Row, refusal: Refusal?) -> [[u8]] {
-  if refusal is some(why) { ["{row_title(row)}: {reason_shown(why)}".bytes] } else { [] }
+spec fn announcement_of(row: Row, reason: Reason?) -> [Refusal] {
+  if reason is some(why) { [Refusal(row, why.wording())] } else { [] }
 }
 
-spec fn refusal_below(above: [Row], row: Row, terms: Terms) -> Refusal? {
-  refusal_of(row, line_with(row.cells, paid_rows(above, terms)), terms)
+spec fn reason_below(above: [Row], row: Row, terms: Terms) -> Reason? {
+  reason_to_refuse(row, line_with(row.cells, paid_rows(above, terms)), terms)
 }
 
 spec fn sections(rows: [Row], terms: Terms) -> [u8] {
   last = rows.last() else return []
   above = rows[..rows.size - 1]
-  sections(above, terms) + section_of(last, refusal_below(above, last, terms), terms)
+  sections(above, terms) + section_of(last, reason_below(above, last, terms), terms)
 }
 
-spec fn announcements(rows: [Row], terms: Terms) -> [[u8]] {
+spec fn announcements(rows: [Row], terms: Terms) -> [Refusal] {
   last = rows.last() else return []
   above = rows[..rows.size - 1]
-  announcements(above, terms) + announcement_of(last, refusal_below(above, last, terms))
+  announcements(above, terms) + announcement_of(last, reason_below(above, last, terms))
 }
 
 spec fn weighed_in(row: Row) -> Int {
@@ -322,7 +311,7 @@ pub fn write(rows: [Row], terms: Terms, account: Account? = none) -> Ticket {
       + totals_section(result.totals, result.refusals.size, terms).bytes
 
   // Each refused row is announced once, and every other row is paid.
-  claim result.refusals.map(message => message.bytes) == announcements(rows, terms)
+  claim result.refusals == announcements(rows, terms)
   claim result.totals.loads + result.refusals.size == rows.size
 
   // The buyer never pays for more grain than the possible loads left on the scale.
@@ -338,7 +327,7 @@ pub fn write(rows: [Row], terms: Terms, account: Account? = none) -> Ticket {
   for at, row in rows {
     invariant are_totals_of(ticket.totals, paid_rows(rows[..at], terms), terms)
     invariant ticket.text.bytes == terms_section(terms, account).bytes + sections(rows[..at], terms)
-    invariant ticket.refusals.map(message => message.bytes) == announcements(rows[..at], terms)
+    invariant ticket.refusals == announcements(rows[..at], terms)
     invariant ticket.totals.loads + ticket.refusals.size == at
     invariant 0 <= ticket.totals.payable <= rows[..at].sum(done => weighed_in(done))
     invariant every cells: List<Text> {

@@ -1,3 +1,4 @@
+import ./refusal { messages }
 import ./samples { corn, heading, priced, steep }
 
 fn ticket_for(lines: Str, terms: Terms = corn, under: Str = heading) -> Ticket {
@@ -58,7 +59,7 @@ test "a refused load keeps its place, and has no figures" {
 
     Load C (line 4)
     """)
-  expect ticket.refusals == [
+  expect messages(ticket.refusals) == [
     "Load A (line 2): at 56% moisture, shrink would be more than the load",
     "Line 3: the load has no name",
   ]
@@ -76,7 +77,7 @@ test "moisture that no grain has is refused, and its limits are paid" {
     """
   ticket = ticket_for(lines, Terms { ..corn, shrink_per_point: 1 })
   not_moisture = "isn't a percentage from 1 to 60, with up to 4 decimals"
-  expect ticket.refusals == [
+  expect messages(ticket.refusals) == [
     "Load 101 (line 2): moisture \"0.185\" {not_moisture}",
     "Load 102 (line 3): moisture \"0.9999\" {not_moisture}",
     "Load 105 (line 6): moisture \"60.0001\" {not_moisture}",
@@ -98,7 +99,7 @@ test "a spreadsheet's row of totals isn't paid" {
     Total,150000,52000,,
     """)
   expect ticket.totals.loads == 2 and ticket.totals.bushels == 1657.33
-  expect ticket.refusals == [
+  expect messages(ticket.refusals) == [
     "Load Total (line 4): this is a row of totals, not a load",
     "Load Total (line 5): this is a row of totals, not a load",
     "Load SUBTOTAL (line 6): this is a row of totals, not a load",
@@ -111,7 +112,7 @@ test "a spreadsheet's row of totals isn't paid" {
 test "a load that's entered twice is paid once" {
   ticket = ticket_for("101,80000,26000,18.5,2\n".repeat(2))
   expect ticket.totals.loads == 1 and ticket.totals.bushels == 894.20
-  expect ticket.refusals == ["Load 101 (line 3): this line repeats line 2"]
+  expect messages(ticket.refusals) == ["Load 101 (line 3): this line repeats line 2"]
 }
 
 test "a repeat names the paid line, however far above, and whatever its quotes and spaces" {
@@ -124,7 +125,7 @@ test "a repeat names the paid line, however far above, and whatever its quotes a
     101,80000,26000,18.5,2
     """)
   expect ticket.totals.loads == 2 and ticket.totals.bushels == 1547.41
-  expect ticket.refusals == [
+  expect messages(ticket.refusals) == [
     "Load 101 (line 5): this line repeats line 2",
     "Load 102 (line 6): this line repeats line 3",
     "Load 101 (line 7): this line repeats line 2",
@@ -147,7 +148,7 @@ test "lines that differ in any cell are all paid" {
 test "a refused line that's repeated is refused for its own fault again" {
   ticket =
     ticket_for("101,26000,80000,18.5,2\n".repeat(2) + "102,80000,26000,56,2\n".repeat(2), steep)
-  expect ticket.refusals == [
+  expect messages(ticket.refusals) == [
     "Load 101 (line 2): loaded weight 26,000 isn't above empty weight 80,000",
     "Load 101 (line 3): loaded weight 26,000 isn't above empty weight 80,000",
     "Load 102 (line 4): at 56% moisture, shrink would be more than the load",
@@ -209,7 +210,7 @@ test "too much shrink goes by the rounded moisture, and the limits by the readin
   expect ticket.text.contains("  Moisture 17.2% (taken as 18%), dockage 1%\n")
   expect ticket.text.contains(" 2,875 lb   5.75% of 50,000 (2.5 over x 2.3%)\n")
   expect ticket.totals.loads == 1 and ticket.totals.bushels == 833.11
-  expect ticket.refusals == [
+  expect messages(ticket.refusals) == [
     "Load 2 (line 3): at 59% moisture, shrink would be more than the load",
     "Load 3 (line 4): moisture \"0.185\" isn't a percentage from 1 to 60, with up to 4 decimals",
   ]
@@ -292,7 +293,7 @@ test "each different line is paid once, and its repeats point to it" (lines: Lis
   }
 
   ticket = ticket_for(text_of(lines), under: noted_heading)
-  expect ticket.refusals == repeats
+  expect messages(ticket.refusals) == repeats
   expect ticket.totals.loads == Entry.all.count(entry => lines.any(line => line.entry == entry))
 }
 

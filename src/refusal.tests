@@ -1,0 +1,1 @@
+pub fn messages(refusals: [Refusal]) -> List<Text> { refusals.map(refused => refused.message()) }
