@@ -1,7 +1,7 @@
 // Sorts a day's lines by farmer and crop, into a batch for each ticket.
 import ./crops { Crop, Crops }
 import ./loads { Account, Row }
-import ./ticket
+import ./payable
 
 // A farmer is ordered and spelled by their first line that's on a ticket.
 pub data Farmer { line: Size, name: Text }
@@ -11,7 +11,7 @@ pub data Batch { farmer: Farmer, crop: Crop, rows: List<Row> }
 pub spec fn has_a_ticket(row: Row, known: Crops) -> Bool {
   row.account is some(named)
     and named.farmer.size > 0
-    and not ticket.is_named_as_totals(named.farmer)
+    and not payable.is_named_as_totals(named.farmer)
     and known.by_name.has(named.crop.lower_ascii())
 }
 
@@ -22,7 +22,7 @@ pub fn NoTicket.wording(self) -> Text {
   match self {
     :malformed(fault) => fault
     :no_farmer => "the load has no farmer"
-    :row_of_totals => ticket.Reason.row_of_totals.wording()
+    :row_of_totals => payable.Reason.row_of_totals.wording()
     :no_terms(crop) => "there are no terms for crop \"{crop}\""
   }
 }
@@ -35,7 +35,7 @@ pub fn why_no_ticket(row: Row, known: Crops) -> NoTicket? {
   }
 
   if account.farmer.is_empty() { return :no_farmer }
-  if ticket.is_name_for_totals(account.farmer) { return :row_of_totals }
+  if payable.is_name_for_totals(account.farmer) { return :row_of_totals }
   if not known.by_name.has(account.crop.lower_ascii()) { return :no_terms(account.crop) }
   none
 }

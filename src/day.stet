@@ -2,6 +2,7 @@
 import ./batches { Batch }
 import ./crops { Crops }
 import ./loads { Account, Row }
+import ./payable
 import ./refusal { Refusal }
 import ./summary { Summary }
 import ./ticket { Ticket }
@@ -67,7 +68,7 @@ fn Day.add_strays(edit self, strays: [Refusal]) {
 // The sum over the paid loads of the batches that are wanted.
 spec fn cents_of(all: [Batch], is_wanted: fn(Batch) -> Bool) -> Int {
   all.sum(batch => if is_wanted(batch) {
-    ticket.cents_for(batch.rows, batch.crop.terms)
+    payable.cents_for(batch.rows, batch.crop.terms)
   } else {
     0
   })

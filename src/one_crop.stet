@@ -2,8 +2,8 @@
 import printf
 import ./grain { Terms }
 import ./loads { Row }
+import ./payable { is_payable, paid_rows }
 import ./sheet { BadFile }
-import ./ticket
 
 // The crop that a row names in one of its columns of crops, or "" if it names none there. Merged
 // sheets may each fill a column of their own, so the first stands for the first that's filled.
@@ -27,7 +27,7 @@ spec fn name_different_crops(a: Row, b: Row) -> Bool {
 
 // Whether no two of the loads that a ticket pays name different crops.
 pub spec fn holds(rows: [Row], terms: Terms) -> Bool {
-  paid = ticket.paid_rows(rows, terms)
+  paid = paid_rows(rows, terms)
   every a in paid {
     every b in paid { not name_different_crops(a, b) }
   }
@@ -38,19 +38,19 @@ fn shown(row: Row, column: Size) -> Text { printf.replace_control_chars(crop_in(
 fn check_column(rows: [read Row], column: Size, terms: Terms) {
   claim succeeds == every a in rows {
     every b in rows {
-      not (ticket.is_payable(a, terms) and ticket.is_payable(b, terms) and differ_in(a, b, column))
+      not (is_payable(a, terms) and is_payable(b, terms) and differ_in(a, b, column))
     }
   }
 
   first = rows.first_where(row => {
-    not crop_in(row, column).is_empty() and ticket.is_payable(row, terms)
+    not crop_in(row, column).is_empty() and is_payable(row, terms)
   }) else return
 
   other = rows.first_where(row => {
     crop = crop_in(row, column)
     not crop.is_empty()
       and not crop.equals_no_case_ascii(crop_in(first, column))
-      and ticket.is_payable(row, terms)
+      and is_payable(row, terms)
   }) else return
 
   fail BadFile {
@@ -66,12 +66,12 @@ pub fn check(rows: [Row], terms: Terms) {
   claim if fails {
     any a in rows {
       any b in rows {
-        ticket.is_payable(a, terms) and ticket.is_payable(b, terms) and name_different_crops(a, b)
+        is_payable(a, terms) and is_payable(b, terms) and name_different_crops(a, b)
       }
     }
   }
 
-  proof ticket.only_payable_rows_are_paid(rows, terms)
+  proof payable.only_payable_rows_are_paid(rows, terms)
 
   // Without this, each short line would be looked at again for each column of crops.
   var with_crops = List<read Row>()
@@ -85,8 +85,8 @@ pub fn check(rows: [Row], terms: Terms) {
   columns = with_crops.max_by(row => row.crops.size)?.crops.size else 0
   for column in 0..columns {
     invariant every done in 0..column {
-      every a in ticket.paid_rows(rows, terms) {
-        every b in ticket.paid_rows(rows, terms) { not differ_in(a, b, done) }
+      every a in paid_rows(rows, terms) {
+        every b in paid_rows(rows, terms) { not differ_in(a, b, done) }
       }
     }
 
