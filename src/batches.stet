@@ -1,6 +1,6 @@
 // Sorts a day's lines by farmer and crop, into a batch for each ticket.
 import ./crops { Crop, Crops }
-import ./loads { Account, Row }
+import ./load_row { Account, Row }
 import ./payable
 
 // A farmer is ordered and spelled by their first line that's on a ticket.

@@ -1,3 +1,5 @@
+import ./loads
+
 const terms_file = """
   crop,standard,shrink,handling,pounds-per-bushel,order,price,drying
   Wheat,13.5,1.2,0.25,60,"dockage,handling,moisture",6,0

@@ -1,7 +1,7 @@
 // Lays out a day: its tickets, the lines that are on none of them, and the summary.
 import ./batches { Batch }
 import ./crops { Crops }
-import ./loads { Account, Row }
+import ./load_row { Account, Row }
 import ./payable
 import ./refusal { Refusal }
 import ./summary { Summary }

@@ -1,5 +1,6 @@
 // The long cases are the owner's.
 
+import ./loads
 import ./refusal { messages }
 import ./samples { day_heading, three_crops }
 

@@ -1,7 +1,7 @@
 // How numbers, titles and lines of figures are written, on any page.
 import printf
 import ./grain { Bushels, Dollars }
-import ./loads { Row }
+import ./load_row { Row }
 
 pub fn short<D: Decimal>(number: D) -> Text { number.text().without_trailing_zeros() }
 

@@ -5,6 +5,8 @@ import system
 import ./crops
 import ./day
 import ./grain { MoistureStep, Order, Percent, PoundsPerBushel, Standard, Terms }
+import ./load_columns { Scope }
+import ./load_row { Row }
 import ./loads
 import ./one_crop
 import ./refusal { Refusal }
@@ -84,7 +86,7 @@ fn Options.first_ticket_option(self) -> Text? {
   none
 }
 
-fn read_loads(options: Options, scope: loads.Scope) -> List<loads.Row> {
+fn read_loads(options: Options, scope: Scope) -> List<Row> {
   loads_bytes = io.reader_or_stdin(options.file.path()).read_all() catch e {
     fail BadInput { message: "{e}" }
   }

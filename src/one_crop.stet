@@ -1,7 +1,7 @@
 // The five options are one crop's terms, so a ticket that's made from them can't pay for two.
 import printf
 import ./grain { Terms }
-import ./loads { Row }
+import ./load_row { Row }
 import ./payable { is_payable, paid_rows }
 import ./sheet { BadFile }
 

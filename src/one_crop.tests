@@ -1,3 +1,4 @@
+import ./loads
 import ./samples { steep }
 
 // Returns why there's no ticket, if there isn't.

@@ -1,7 +1,7 @@
 // Decides which of a ticket's rows are paid, and why the others are refused.
 import ./grain { Load, Moisture, Settlement, Terms }
 import ./layout { short }
-import ./loads { Row }
+import ./load_row { Row }
 
 pub type Verdict = paid(Load, Settlement) | refused(Reason)
 

@@ -1,7 +1,7 @@
 // A row that isn't paid, as it's shown on a page and repeated on standard error.
 import printf
 import ./layout { row_title }
-import ./loads { Row }
+import ./load_row { Row }
 
 pub type Refusal { title: Text, reason: Text }
 

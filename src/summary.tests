@@ -1,3 +1,4 @@
+import ./loads
 import ./samples { heading }
 
 const terms_file = """

@@ -2,7 +2,7 @@
 import printf
 import ./grain { Bushels, DeductionKind, Dollars, Load, Payment, Settlement, Deduction, Terms }
 import ./layout { add_amount, add_bushels, add_pounds, load_count, price_shown, row_title, short }
-import ./loads { Account, Row }
+import ./load_row { Account, Row }
 import ./payable {
   PaidLines, Verdict, cents_for, line_with, owed, paid_rows, sum_of, verdict_below,
 }

@@ -1,3 +1,4 @@
+import ./loads
 import ./refusal { messages }
 import ./samples { corn, heading, priced, steep }
 

@@ -1,0 +1,192 @@
+// Reads one line of a file of loads.
+import ./grain { Load, Moisture, Percent, ScaleWeight, max_pounds }
+import ./load_columns { Columns, Scope, read_columns }
+import ./sheet { BadLine, not_a_percentage, parse_percent, percent_in, split_cells }
+
+pub type Readings = possible(Load) | impossible(reason: Text)
+
+// Whose grain a line is, and of what crop. Each account gets a ticket of its own.
+pub data Account { farmer: Text, crop: Text }
+
+// `cells` has every column, without the quotes and spaces around each cell. It's empty if the line
+// can't be split, and `name` is empty then or if the line has none. A row has an `account` if it's
+// from a day's file, and has a cell for each heading. If it's a possible load too, `cells` has its
+// farmer and crop in lower case, since rows with the same `cells` are repeats. A possible load that
+// isn't from a day's file has `crops` instead: its cell in each column that's headed `crop`.
+pub data Row {
+  line: Size,
+  name: Text,
+  cells: List<Text>,
+  readings: Readings,
+  account: Account? = none,
+  crops: List<Text> = [],
+}
+
+// Commas count only between thousands, since 800,5 may mean 800.5. Zeros may follow a point, except
+// as in 26.000, which may mean 26,000.
+pub fn parse_weight(cell: Str) -> ScaleWeight? {
+  (digits, decimals) = cell.cut('.')
+  pounds = try digits.replace(",", "").to_int()
+  if digits.has(',') and digits != pounds.with_commas() { return none }
+  if decimals is some(places) {
+    if places.bytes.any(digit => digit != '0') { return none }
+    if places.size == 3 and pounds < 1000 { return none }
+  }
+
+  ScaleWeight.of(pounds)
+}
+
+fn read_weight(cell: Str, what: Str) -> ScaleWeight {
+  parse_weight(cell) else fail BadLine {
+    reason: "{what} \"{cell}\" isn't whole pounds from 1 to {max_pounds.with_commas()}",
+  }
+}
+
+fn parse_moisture(cell: Str) -> Moisture? { Moisture.of(try parse_percent(cell)) }
+
+fn read_moisture(cell: Str) -> Moisture {
+  parse_moisture(cell) else fail not_a_percentage(cell, "moisture", "1 to 60")
+}
+
+fn read_dockage(cell: Str) -> Percent {
+  parse_percent(cell) else fail not_a_percentage(cell, "dockage", "0 to 100")
+}
+
+// The whole number that a cell holds, if any commas in it are between thousands, and a point in it
+// can't be.
+spec fn pounds_in(cell: Text) -> Int? {
+  (whole, fraction) = cell.bytes.cut('.')
+  pounds = try parsed_int(whole.replace(",", ""))
+  is_grouped = not whole.has(',') or whole == decimal_with_commas(pounds)
+  is_whole = if fraction is some(zeros) {
+    (every digit in zeros { digit == '0' }) and (zeros.size != 3 or pounds >= 1000)
+  } else {
+    true
+  }
+
+  if is_grouped and is_whole { pounds } else { none }
+}
+
+// Whether a line's cells hold a load that could be real. The limits are README.md's, and are
+// written out so that they don't move with the types'.
+spec fn is_possible(cells: [Text], columns: Columns) -> Bool {
+  cells.size == columns.count
+    and cells[columns.name].size > 0
+    and pounds_in(cells[columns.loaded]) is some(loaded)
+    and pounds_in(cells[columns.empty]) is some(empty)
+    and 1 <= empty < loaded <= 1_000_000
+    and percent_in(cells[columns.moisture]) is some(moisture)
+    and 1 <= moisture <= 60
+    and percent_in(cells[columns.dockage]) is some(dockage)
+    and 0 <= dockage <= 100
+}
+
+spec fn is_as_written(load: Load, cells: [Text], columns: Columns) -> Bool {
+  pounds_in(cells[columns.loaded]) == load.loaded
+    and pounds_in(cells[columns.empty]) == load.empty
+    and percent_in(cells[columns.moisture]) == load.moisture
+    and percent_in(cells[columns.dockage]) == load.dockage
+}
+
+fn read_load(cells: [Text], columns: Columns) -> Load {
+  sheet.check_cell_count(cells, columns.count)
+  if cells[columns.name].is_empty() { fail BadLine { reason: "the load has no name" } }
+  loaded = read_weight(cells[columns.loaded], "loaded weight")
+  empty = read_weight(cells[columns.empty], "empty weight")
+  if loaded <= empty {
+    fail BadLine {
+      reason: "loaded weight {loaded.with_commas()} isn't above empty weight {empty.with_commas()}",
+    }
+  }
+
+  moisture = read_moisture(cells[columns.moisture])
+  dockage = read_dockage(cells[columns.dockage])
+  Load { loaded, empty, moisture, dockage }
+}
+
+fn read_account(cells: [Text], columns: Columns) -> Account? {
+  at = try columns.account
+  if cells.size != columns.count { return none }
+  Account { farmer: cells[at.farmer], crop: cells[at.crop] }
+}
+
+fn fold_account_case(take cells: List<Text>, columns: Columns) -> List<Text> {
+  if columns.account is some(at) {
+    cells[at.farmer] = cells[at.farmer].lower_ascii()
+    cells[at.crop] = cells[at.crop].lower_ascii()
+  }
+
+  cells
+}
+
+// A cell as it's compared with a paid line's. Case is ignored only in a day's farmer and crop.
+spec fn as_compared(cells: [Text], at: Int, columns: Columns) -> [u8] {
+  if columns.account is some(named) and (at == named.farmer or at == named.crop) {
+    cells[at].lower_ascii().bytes
+  } else {
+    cells[at].bytes
+  }
+}
+
+pub fn read_row(line: Size, text: Str, columns: Columns) -> Row {
+  // An impossible reading never becomes a load, and a possible one is never turned away.
+  claim (result.readings is :possible(_))
+    == (split_cells(text) returns all and is_possible(all, columns))
+
+  // The load has the cells, the name and the readings that its line has, unrounded.
+  claim if result.readings is :possible(found) {
+    all = split_cells(text)
+    result.cells.size == all.size
+      and (every at in 0..all.size { result.cells[at].bytes == as_compared(all, at, columns) })
+      and result.name == all[columns.name]
+      and is_as_written(found, all, columns)
+      and result.crops == columns.crops.map(at => all[at])
+  }
+
+  // A line of a day's file has the farmer and the crop under those headings, whatever its readings.
+  claim if columns.account is some(at)
+      and split_cells(text) returns all
+      and all.size == columns.count {
+    result.account is some(named) and named.farmer == all[at.farmer] and named.crop == all[at.crop]
+  } else {
+    result.account is none
+  }
+
+  cells = split_cells(text) catch e {
+    return Row { line, name: "", cells: [], readings: :impossible(e.reason) }
+  }
+
+  name: Text = cells.get(columns.name) else ""
+  account = read_account(cells, columns)
+  load = read_load(cells, columns) catch e {
+    return Row { line, name, cells, readings: :impossible(e.reason), account }
+  }
+
+  crops = columns.crops.map(at => cells[at])
+  Row {
+    line,
+    name,
+    cells: fold_account_case(cells, columns),
+    readings: :possible(load),
+    account,
+    crops,
+  }
+}
+
+// Two loads are taken for repeats exactly when they differ in nothing but the case of a day's
+// farmer and crop.
+pub proof fn only_the_case_of_an_account_is_ignored(
+  one: Str,
+  other: Str,
+  heading: Str,
+  scope: Scope,
+) {
+  claim if read_columns(heading, scope) returns columns
+      and read_row(1, one, columns).readings is :possible(_)
+      and read_row(2, other, columns).readings is :possible(_) {
+    a = split_cells(one)
+    b = split_cells(other)
+    (read_row(1, one, columns).cells == read_row(2, other, columns).cells)
+      == every at in 0..columns.count { as_compared(a, at, columns) == as_compared(b, at, columns) }
+  }
+}

@@ -1,0 +1,93 @@
+import ./loads
+import ./samples { heading, wet_load }
+
+fn readings_of(line: Str) -> Readings { loads.read("{heading}{line}")[0].readings }
+
+test "a load's readings are read back as they were written" (load: Load) {
+  expect readings_of("A,{load.loaded},{load.empty},{load.moisture},{load.dockage}")
+    == :possible(load)
+}
+
+test "a weight has to be whole pounds that a truck could weigh" {
+  cell = each("", "0", "-5", "1000001", "99999999999999999999", "800.5", "800,5", "8O000", "1e5")
+  reason = "\"{cell}\" isn't whole pounds from 1 to 1,000,000"
+  expect readings_of("A,\"{cell}\",1,15,1") == :impossible("loaded weight {reason}")
+  expect readings_of("A,9000,\"{cell}\",15,1") == :impossible("empty weight {reason}")
+}
+
+test "a whole weight may be written with a point and zeros" {
+  expect readings_of("A,80000.0,\"26,000.00\",18.5,2") == :possible(wet_load)
+}
+
+type Places = Int where 0 <= it <= 6
+
+fn loaded_weight_of(cell: Str) -> Int? {
+  if readings_of("A,\"{cell}\",1,15,1") is :possible(load) { load.loaded } else { none }
+}
+
+test "a weight is read by its value, however many places it has" (load: Load, places: Places) {
+  digits = each("{load.loaded}", load.loaded.with_commas())
+  zeros = "0".repeat(places)
+  expect loaded_weight_of("{digits}.{zeros}5") is none
+
+  // In much of the world, 26.000 is twenty-six thousand.
+  is_ambiguous = load.loaded < 1000 and places == 3
+  expect loaded_weight_of("{digits}.{zeros}") == if is_ambiguous { none } else { load.loaded }
+}
+
+test "a point between thousands is never read as a decimal point" (thousands: u16, rest: u16) {
+  pounds = 1000 * (1 + Int(thousands) % 1000) + each(0, Int(rest) % 1000)
+  expect loaded_weight_of(pounds.with_commas().replace(",", ".")) is none
+}
+
+test "a percentage has to be in its range, and is never rounded" {
+  cell = each("", "%", "-0.1", "100.0001", "15.00001", "15,5", "wet", "NaN")
+  expect readings_of("A,2,1,\"{cell}\",1")
+    == :impossible("moisture \"{cell}\" isn't a percentage from 1 to 60, with up to 4 decimals")
+  expect readings_of("A,2,1,15,\"{cell}\"")
+    == :impossible("dockage \"{cell}\" isn't a percentage from 0 to 100, with up to 4 decimals")
+}
+
+test "readings at the limits are possible" {
+  expect readings_of("A,1000000,1,60,0")
+    == :possible(Load { loaded: 1_000_000, empty: 1, moisture: 60, dockage: 0 })
+  expect readings_of("A,2,1,1,100")
+    == :possible(Load { loaded: 2, empty: 1, moisture: 1, dockage: 100 })
+}
+
+test "a truck has to be heavier loaded than empty" {
+  expect readings_of("A,26000,80000,15,1")
+    == :impossible("loaded weight 26,000 isn't above empty weight 80,000")
+  expect readings_of("A,500,500,15,1")
+    == :impossible("loaded weight 500 isn't above empty weight 500")
+}
+
+test "a line needs a name, and a cell for each heading" {
+  expect readings_of(",80000,26000,15,1") == :impossible("the load has no name")
+  expect readings_of("A") == :impossible("the line has 1 cell, and the heading has 5")
+  expect readings_of("A,80,000,26,000,15,1")
+    == :impossible("the line has 7 cells, and the heading has 5")
+}
+
+test "a line that ends before its name is refused" {
+  readings = Readings.impossible("the line has 4 cells, and the heading has 5")
+  expect loads.read("loaded,empty,moisture,dockage,load\n80000,26000,18.5,2\n")
+    == [Row { line: 2, name: "", cells: ["80000", "26000", "18.5", "2"], readings }]
+}
+
+test "a day's row has its farmer and crop, if it has a cell for each heading" {
+  lines = """
+    Corn," Ridge, Inc ",A,80000,26000,18.5,2
+    ,,B,80000,26000,wet,2
+    corn,Hill,C,80000,26000,18.5
+    corn,Hill,D,80000,26000,18.5,2,
+    corn,Hill,"E,80000,26000,18.5,2
+    """
+  expect loads.read("Crop,FARMER,{heading}{lines}", :whole_day).map(row => row.account) == [
+    Account { farmer: "Ridge, Inc", crop: "Corn" },
+    Account { farmer: "", crop: "" },
+    none,
+    none,
+    none,
+  ]
+}
