@@ -31,7 +31,7 @@ pub fn why_no_ticket(row: Row, known: Crops) -> NoTicket? {
   claim (result is none) == has_a_ticket(row, known)
 
   account = row.account else {
-    return if row.readings is :impossible(reason) { :malformed(reason) } else { :no_farmer }
+    return if row.readings is :impossible(_, reason) { :malformed(reason) } else { :no_farmer }
   }
 
   if account.farmer.is_empty() { return :no_farmer }

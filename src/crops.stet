@@ -100,7 +100,8 @@ fn read_columns(line: Str) -> Columns {
 }
 
 fn read_percent(cell: Str, what: Str) -> Percent {
-  sheet.parse_percent(cell) else fail sheet.not_a_percentage(cell, what, "0 to 100")
+  sheet.parse_percent(cell)
+    else fail BadLine { reason: sheet.not_a_percentage(cell, what, "0 to 100") }
 }
 
 fn read_standard(cell: Str) -> Standard {

@@ -1,9 +1,9 @@
 // Files that were joined leave a heading among the loads. This finds it, and compares it with the
 // first.
 import unicode
-import ./load_columns { Columns, Scope }
-import ./load_row { Row, parse_weight }
-import ./sheet { BadLine, parse_percent, split_cells }
+import ./load_columns { Scope }
+import ./load_row { Row }
+import ./sheet { BadLine, split_cells }
 
 fn is_padding(char: Char) -> Bool {
   char.is_space() or char is '"' | '\'' | '‘' | '’' | '“' | '”' | '\u{feff}'
@@ -24,32 +24,16 @@ fn name_in(piece: Str) -> Str {
 // stuck to the last line of a file that had no line ending.
 fn is_like_a_heading(line: Str, scope: Scope) -> Bool {
   names = line.split(',').map(piece => name_in(piece))
-  headings = ["load", "loaded", "empty", "moisture", "dockage", "farmer", "crop"]
-  headings.first_items(if scope is :whole_day { 7 } else { 5 })
-      .count(wanted => names.any(name => name.equals_no_case_ascii(wanted)))
-    >= 3
+  scope.usual_names.count(usual => names.any(name => name.equals_no_case_ascii(usual))) >= 3
 }
 
-// Whether a line has a name, weights and percentages, even if no grain has that moisture. Such a
-// line isn't a heading, whatever its notes say.
-fn is_like_a_load(line: Str, columns: Columns) -> Bool {
-  cells = split_cells(line) catch BadLine { .. } { return false }
-  cells.size == columns.count
-    and not cells[columns.name].is_empty()
-    and parse_weight(cells[columns.loaded]) is some(loaded)
-    and parse_weight(cells[columns.empty]) is some(empty)
-    and empty < loaded
-    and parse_percent(cells[columns.moisture]) is not none
-    and parse_percent(cells[columns.dockage]) is not none
-}
-
-pub fn is_a_later_heading(row: Row, line: Str, columns: Columns) -> Bool {
+// A line with a name, weights and percentages isn't a heading, whatever its notes say, even if no
+// grain has that moisture.
+pub fn is_a_later_heading(row: Row, line: Str, scope: Scope) -> Bool {
   // A load never stops the ticket.
-  claim if result { row.readings is :impossible(_) }
+  claim if result { row.readings is :impossible(_, _) }
 
-  row.readings is :impossible(_)
-    and is_like_a_heading(line, columns.scope())
-    and not is_like_a_load(line, columns)
+  row.readings is :impossible(:malformed | :bad_cell, _) and is_like_a_heading(line, scope)
 }
 
 // A program that doesn't expect a byte-order mark may save it inside a cell's quotes.

@@ -34,7 +34,7 @@ test "a repeated heading, or a bad line with a column's name in it, is only refu
     `A,2,1,,,"80000 loaded, half-empty, unloaded, moisture, dockage"`,
   )
   rows = loads.read("{heading}{line}\nB,80000,26000,18.5,2\n")
-  expect rows.size == 2 and rows[0].readings is :impossible(_)
+  expect rows.size == 2 and rows[0].readings is :impossible(_, _)
   expect rows[1].readings == :possible(wet_load)
 }
 
@@ -42,7 +42,7 @@ test "a load with unreal moisture is only refused, even if its note is like a he
   moisture = each("0", "0.185", "100")
   rows = loads.read("note,{heading}\"empty, moisture, dockage\",A,80000,26000,{moisture},2\n")
   reason = "moisture \"{moisture}\" isn't a percentage from 1 to 60, with up to 4 decimals"
-  expect rows.map(row => row.readings) == [:impossible(reason)]
+  expect rows.map(row => row.readings) == [:impossible(:unreal_moisture, reason)]
 }
 
 const crop_first_heading = "Crop,FARMER,{heading}"
@@ -149,7 +149,7 @@ test "files can be joined just when their headings match in every cell" (shared:
     for b in Ignored.all {
       for later in [heading_with(b, shared + [a]), heading_with(a, shared + [b])] {
         if a.word == b.word {
-          expect loads.read(first + later).map(row => row.readings is :impossible(_)) == [true]
+          expect loads.read(first + later).map(row => row.readings is :impossible(_, _)) == [true]
         } else {
           expect_to_stop_at(2, first + later)
         }

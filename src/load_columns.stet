@@ -2,11 +2,14 @@
 import ./sheet { find_column, has_one_column, is_headed, split_cells }
 
 // A day's file mixes farmers and crops, so it needs a column for each.
-pub type Scope = one_ticket | whole_day
+pub table Scope | usual_names: [Str] {
+  one_ticket    | ["load", "loaded", "empty", "moisture", "dockage"]
+  whole_day     | ["load", "loaded", "empty", "moisture", "dockage", "farmer", "crop"]
+}
 
-// Where each column is, and how many there are.
+// The cells of a file's first heading, and where each column is among them.
 pub type Columns {
-  pub readonly count: Size,
+  pub readonly headings: List<Text>,
   pub readonly name: Size,
   pub readonly loaded: Size,
   pub readonly empty: Size,
@@ -15,15 +18,11 @@ pub type Columns {
   pub readonly account: AccountColumns?,
   pub readonly crops: List<Size>,
 }
-  claim every at in [@name, @loaded, @empty, @moisture, @dockage] { at < @count }
-  claim if @account is some(at) { at.farmer < @count and at.crop < @count }
-  claim every at in @crops { at < @count }
+  claim every at in [@name, @loaded, @empty, @moisture, @dockage] { at < @headings.size }
+  claim if @account is some(at) { at.farmer < @headings.size and at.crop < @headings.size }
+  claim every at in @crops { at < @headings.size }
 
 pub data AccountColumns { farmer: Size, crop: Size }
-
-pub fn Columns.scope(self) -> Scope {
-  if @account is none { :one_ticket } else { :whole_day }
-}
 
 fn find_crop_columns(headings: [Text]) -> List<Size> {
   claim every at: Size {
@@ -50,7 +49,7 @@ pub fn read_columns(line: Str, scope: Scope) -> Columns {
   // No reading is taken from another's column.
   claim if succeeds {
     cells = split_cells(line)
-    result.count == cells.size
+    result.headings == cells
       and is_headed(cells, result.name, "load")
       and is_headed(cells, result.loaded, "loaded")
       and is_headed(cells, result.empty, "empty")
@@ -58,7 +57,7 @@ pub fn read_columns(line: Str, scope: Scope) -> Columns {
       and is_headed(cells, result.dockage, "dockage")
   }
 
-  claim if succeeds { result.scope() == scope }
+  claim if succeeds { (result.account is none) == (scope is :one_ticket) }
   claim if succeeds and result.account is some(at) {
     cells = split_cells(line)
     is_headed(cells, at.farmer, "farmer") and is_headed(cells, at.crop, "crop")
@@ -70,7 +69,7 @@ pub fn read_columns(line: Str, scope: Scope) -> Columns {
 
   headings = split_cells(line)
   Columns {
-    count: headings.size,
+    headings,
     name: find_column(headings, "load"),
     loaded: find_column(headings, "loaded"),
     empty: find_column(headings, "empty"),

@@ -1,9 +1,14 @@
 // Reads one line of a file of loads.
 import ./grain { Load, Moisture, Percent, ScaleWeight, max_pounds }
 import ./load_columns { Columns, Scope, read_columns }
-import ./sheet { BadLine, not_a_percentage, parse_percent, percent_in, split_cells }
+import ./sheet { not_a_percentage, parse_percent, percent_in, split_cells }
 
-pub type Readings = possible(Load) | impossible(reason: Text)
+pub type Readings = possible(Load) | impossible(Fault, reason: Text)
+
+pub type Fault =
+  | malformed        // The line can't be split into a cell for each heading.
+  | unreal_moisture  // Its only fault is moisture from 0 to 100 that no grain has.
+  | bad_cell         // Anything else is wrong with its name or its readings.
 
 // Whose grain a line is, and of what crop. Each account gets a ticket of its own.
 pub data Account { farmer: Text, crop: Text }
@@ -24,7 +29,7 @@ pub data Row {
 
 // Commas count only between thousands, since 800,5 may mean 800.5. Zeros may follow a point, except
 // as in 26.000, which may mean 26,000.
-pub fn parse_weight(cell: Str) -> ScaleWeight? {
+fn parse_weight(cell: Str) -> ScaleWeight? {
   (digits, decimals) = cell.cut('.')
   pounds = try digits.replace(",", "").to_int()
   if digits.has(',') and digits != pounds.with_commas() { return none }
@@ -36,20 +41,28 @@ pub fn parse_weight(cell: Str) -> ScaleWeight? {
   ScaleWeight.of(pounds)
 }
 
+// Why a line that has a cell for each heading isn't a load.
+data BadLoad { fault: Fault = :bad_cell, reason: Text }
+
 fn read_weight(cell: Str, what: Str) -> ScaleWeight {
-  parse_weight(cell) else fail BadLine {
+  parse_weight(cell) else fail BadLoad {
     reason: "{what} \"{cell}\" isn't whole pounds from 1 to {max_pounds.with_commas()}",
   }
 }
 
-fn parse_moisture(cell: Str) -> Moisture? { Moisture.of(try parse_percent(cell)) }
+// Returns the moisture and the dockage. If both are bad, the moisture is reported.
+fn read_percentages(moisture_cell: Str, dockage_cell: Str) -> (Moisture, Percent) {
+  percent = parse_percent(moisture_cell)
+  dockage = parse_percent(dockage_cell)
+  if percent is some(number) and Moisture.of(number) is some(moisture) {
+    if dockage is some(share) { return (moisture, share) }
+    fail BadLoad { reason: not_a_percentage(dockage_cell, "dockage", "0 to 100") }
+  }
 
-fn read_moisture(cell: Str) -> Moisture {
-  parse_moisture(cell) else fail not_a_percentage(cell, "moisture", "1 to 60")
-}
-
-fn read_dockage(cell: Str) -> Percent {
-  parse_percent(cell) else fail not_a_percentage(cell, "dockage", "0 to 100")
+  fail BadLoad {
+    fault: if percent is none or dockage is none { :bad_cell } else { :unreal_moisture },
+    reason: not_a_percentage(moisture_cell, "moisture", "1 to 60"),
+  }
 }
 
 // The whole number that a cell holds, if any commas in it are between thousands, and a point in it
@@ -70,7 +83,7 @@ spec fn pounds_in(cell: Text) -> Int? {
 // Whether a line's cells hold a load that could be real. The limits are README.md's, and are
 // written out so that they don't move with the types'.
 spec fn is_possible(cells: [Text], columns: Columns) -> Bool {
-  cells.size == columns.count
+  cells.size == columns.headings.size
     and cells[columns.name].size > 0
     and pounds_in(cells[columns.loaded]) is some(loaded)
     and pounds_in(cells[columns.empty]) is some(empty)
@@ -89,24 +102,25 @@ spec fn is_as_written(load: Load, cells: [Text], columns: Columns) -> Bool {
 }
 
 fn read_load(cells: [Text], columns: Columns) -> Load {
-  sheet.check_cell_count(cells, columns.count)
-  if cells[columns.name].is_empty() { fail BadLine { reason: "the load has no name" } }
+  require cells.size == columns.headings.size
+
+  if cells[columns.name].is_empty() { fail BadLoad { reason: "the load has no name" } }
   loaded = read_weight(cells[columns.loaded], "loaded weight")
   empty = read_weight(cells[columns.empty], "empty weight")
   if loaded <= empty {
-    fail BadLine {
+    fail BadLoad {
       reason: "loaded weight {loaded.with_commas()} isn't above empty weight {empty.with_commas()}",
     }
   }
 
-  moisture = read_moisture(cells[columns.moisture])
-  dockage = read_dockage(cells[columns.dockage])
+  (moisture, dockage) = read_percentages(cells[columns.moisture], cells[columns.dockage])
   Load { loaded, empty, moisture, dockage }
 }
 
 fn read_account(cells: [Text], columns: Columns) -> Account? {
+  require cells.size == columns.headings.size
+
   at = try columns.account
-  if cells.size != columns.count { return none }
   Account { farmer: cells[at.farmer], crop: cells[at.crop] }
 }
 
@@ -146,20 +160,24 @@ pub fn read_row(line: Size, text: Str, columns: Columns) -> Row {
   // A line of a day's file has the farmer and the crop under those headings, whatever its readings.
   claim if columns.account is some(at)
       and split_cells(text) returns all
-      and all.size == columns.count {
+      and all.size == columns.headings.size {
     result.account is some(named) and named.farmer == all[at.farmer] and named.crop == all[at.crop]
   } else {
     result.account is none
   }
 
   cells = split_cells(text) catch e {
-    return Row { line, name: "", cells: [], readings: :impossible(e.reason) }
+    return Row { line, name: "", cells: [], readings: :impossible(:malformed, e.reason) }
   }
 
   name: Text = cells.get(columns.name) else ""
+  sheet.check_cell_count(cells, columns.headings.size) catch e {
+    return Row { line, name, cells, readings: :impossible(:malformed, e.reason) }
+  }
+
   account = read_account(cells, columns)
   load = read_load(cells, columns) catch e {
-    return Row { line, name, cells, readings: :impossible(e.reason), account }
+    return Row { line, name, cells, readings: :impossible(e.fault, e.reason), account }
   }
 
   crops = columns.crops.map(at => cells[at])
@@ -187,6 +205,8 @@ pub proof fn only_the_case_of_an_account_is_ignored(
     a = split_cells(one)
     b = split_cells(other)
     (read_row(1, one, columns).cells == read_row(2, other, columns).cells)
-      == every at in 0..columns.count { as_compared(a, at, columns) == as_compared(b, at, columns) }
+      == every at in 0..columns.headings.size {
+        as_compared(a, at, columns) == as_compared(b, at, columns)
+      }
   }
 }

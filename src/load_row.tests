@@ -11,8 +11,8 @@ test "a load's readings are read back as they were written" (load: Load) {
 test "a weight has to be whole pounds that a truck could weigh" {
   cell = each("", "0", "-5", "1000001", "99999999999999999999", "800.5", "800,5", "8O000", "1e5")
   reason = "\"{cell}\" isn't whole pounds from 1 to 1,000,000"
-  expect readings_of("A,\"{cell}\",1,15,1") == :impossible("loaded weight {reason}")
-  expect readings_of("A,9000,\"{cell}\",15,1") == :impossible("empty weight {reason}")
+  expect readings_of("A,\"{cell}\",1,15,1") == :impossible(:bad_cell, "loaded weight {reason}")
+  expect readings_of("A,9000,\"{cell}\",15,1") == :impossible(:bad_cell, "empty weight {reason}")
 }
 
 test "a whole weight may be written with a point and zeros" {
@@ -42,10 +42,20 @@ test "a point between thousands is never read as a decimal point" (thousands: u1
 
 test "a percentage has to be in its range, and is never rounded" {
   cell = each("", "%", "-0.1", "100.0001", "15.00001", "15,5", "wet", "NaN")
-  expect readings_of("A,2,1,\"{cell}\",1")
-    == :impossible("moisture \"{cell}\" isn't a percentage from 1 to 60, with up to 4 decimals")
-  expect readings_of("A,2,1,15,\"{cell}\"")
-    == :impossible("dockage \"{cell}\" isn't a percentage from 0 to 100, with up to 4 decimals")
+  expect readings_of("A,2,1,\"{cell}\",1") == :impossible(
+    :bad_cell,
+    "moisture \"{cell}\" isn't a percentage from 1 to 60, with up to 4 decimals",
+  )
+  expect readings_of("A,2,1,15,\"{cell}\"") == :impossible(
+    :bad_cell,
+    "dockage \"{cell}\" isn't a percentage from 0 to 100, with up to 4 decimals",
+  )
+}
+
+test "unreal moisture is a fault of its own only if the dockage is good" {
+  reason = "moisture \"0.185\" isn't a percentage from 1 to 60, with up to 4 decimals"
+  expect readings_of("A,2,1,0.185,2") == :impossible(:unreal_moisture, reason)
+  expect readings_of("A,2,1,0.185,101") == :impossible(:bad_cell, reason)
 }
 
 test "readings at the limits are possible" {
@@ -57,20 +67,20 @@ test "readings at the limits are possible" {
 
 test "a truck has to be heavier loaded than empty" {
   expect readings_of("A,26000,80000,15,1")
-    == :impossible("loaded weight 26,000 isn't above empty weight 80,000")
+    == :impossible(:bad_cell, "loaded weight 26,000 isn't above empty weight 80,000")
   expect readings_of("A,500,500,15,1")
-    == :impossible("loaded weight 500 isn't above empty weight 500")
+    == :impossible(:bad_cell, "loaded weight 500 isn't above empty weight 500")
 }
 
 test "a line needs a name, and a cell for each heading" {
-  expect readings_of(",80000,26000,15,1") == :impossible("the load has no name")
-  expect readings_of("A") == :impossible("the line has 1 cell, and the heading has 5")
+  expect readings_of(",80000,26000,15,1") == :impossible(:bad_cell, "the load has no name")
+  expect readings_of("A") == :impossible(:malformed, "the line has 1 cell, and the heading has 5")
   expect readings_of("A,80,000,26,000,15,1")
-    == :impossible("the line has 7 cells, and the heading has 5")
+    == :impossible(:malformed, "the line has 7 cells, and the heading has 5")
 }
 
 test "a line that ends before its name is refused" {
-  readings = Readings.impossible("the line has 4 cells, and the heading has 5")
+  readings = Readings.impossible(:malformed, "the line has 4 cells, and the heading has 5")
   expect loads.read("loaded,empty,moisture,dockage,load\n80000,26000,18.5,2\n")
     == [Row { line: 2, name: "", cells: ["80000", "26000", "18.5", "2"], readings }]
 }

@@ -2,7 +2,7 @@
 import ./later_heading { check_later_heading, is_a_later_heading, is_same_heading }
 import ./load_columns { Columns, Scope, read_columns }
 import ./load_row { Row, read_row }
-import ./sheet { bad_line, is_empty_row, is_filled, split_cells }
+import ./sheet { bad_line, is_empty_row, is_filled }
 
 // The numbers of the filled lines from `first` to `last`. Lines are numbered from 1.
 spec fn filled_lines(lines: [Str], first: Int, last: Int) -> [Int] {
@@ -10,10 +10,11 @@ spec fn filled_lines(lines: [Str], first: Int, last: Int) -> [Int] {
     .filter(number => lines.get(number - 1) is some(line) and is_filled(line))
 }
 
-spec fn keeps_columns(lines: [Str], at: Int, first: [Text], columns: Columns) -> Bool {
-  not is_filled(lines[at])
-    or not is_a_later_heading(read_row(at + 1, lines[at], columns), lines[at], columns)
-    or is_same_heading(lines[at], first)
+// Whether the line at `at` is a later heading that doesn't match the first.
+spec fn is_a_different_heading(lines: [Str], at: Int, columns: Columns, scope: Scope) -> Bool {
+  is_filled(lines[at])
+    and is_a_later_heading(read_row(at + 1, lines[at], columns), lines[at], scope)
+    and not is_same_heading(lines[at], columns.headings)
 }
 
 fn read_rows(lines: [Str], scope: Scope) -> List<Row> {
@@ -24,9 +25,7 @@ fn read_rows(lines: [Str], scope: Scope) -> List<Row> {
   claim succeeds
     == (heading is some(top)
       and read_columns(lines[top], scope) returns first
-      and every at in top + 1..lines.size {
-        keeps_columns(lines, at, split_cells(lines[top]), first)
-      })
+      and every at in top + 1..lines.size { not is_a_different_heading(lines, at, first, scope) })
 
   // Each filled line after the heading gives one row, in order, and no other line gives any.
   claim if succeeds {
@@ -42,7 +41,6 @@ fn read_rows(lines: [Str], scope: Scope) -> List<Row> {
   }
 
   heading_at = sheet.find_heading(lines)
-  headings = split_cells(lines[heading_at]) catch e { fail bad_line(heading_at + 1, e.reason) }
   columns = read_columns(lines[heading_at], scope) catch e {
     fail bad_line(heading_at + 1, e.reason)
   }
@@ -54,12 +52,14 @@ fn read_rows(lines: [Str], scope: Scope) -> List<Row> {
       1 <= row.line <= lines.size and row == read_row(row.line, lines[row.line - 1], columns)
     }
 
-    invariant every done in heading_at + 1..at { keeps_columns(lines, done, headings, columns) }
+    invariant every done in heading_at + 1..at {
+      not is_a_different_heading(lines, done, columns, scope)
+    }
 
     if is_empty_row(lines[at]) { continue }
     row = read_row(at + 1, lines[at], columns)
-    if is_a_later_heading(row, lines[at], columns) {
-      check_later_heading(lines[at], headings) catch e { fail bad_line(at + 1, e.reason) }
+    if is_a_later_heading(row, lines[at], scope) {
+      check_later_heading(lines[at], columns.headings) catch e { fail bad_line(at + 1, e.reason) }
     }
 
     rows.push(row)

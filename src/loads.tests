@@ -12,16 +12,16 @@ test "a spreadsheet's file is read, whatever its columns' order" {
 
 test "stray quotes don't swallow the loads between them" {
   rows = read("{heading}\",2,1,15,1\nB,80000,26000,18.5,2\n\",2,1,15,1\n")
-  unclosed = Readings.impossible("a quote isn't closed")
+  unclosed = Readings.impossible(:malformed, "a quote isn't closed")
   expect rows.map(row => row.readings) == [unclosed, :possible(wet_load), unclosed]
 }
 
 test "each line of a quoted note is read by itself" {
   rows = read("note,{heading}\"wet\n,B,80000,26000,18.5,2\nin places\",A,2,1,15,1\n")
   expect rows.map(row => row.readings) == [
-    :impossible("a quote isn't closed"),
+    :impossible(:malformed, "a quote isn't closed"),
     :possible(wet_load),
-    :impossible("an unquoted cell contains a quote"),
+    :impossible(:malformed, "an unquoted cell contains a quote"),
   ]
 }
 

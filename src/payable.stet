@@ -27,7 +27,7 @@ fn judge_alone(row: Row, terms: Terms) -> Verdict {
 
   load = match row.readings {
     :possible(load) => load
-    :impossible(reason) => return :refused(:impossible(reason))
+    :impossible(_, reason) => return :refused(:impossible(reason))
   }
 
   settlement = grain.settle(load, terms) catch grain.TooWet {} {
@@ -93,7 +93,7 @@ pub spec fn line_with(cells: [Text], paid: [Row]) -> Size? {
 // fault in its readings comes first.
 spec fn verdict_of(row: Row, original: Size?, terms: Terms) -> Verdict {
   match row.readings {
-    :impossible(reason) => :refused(:impossible(reason))
+    :impossible(_, reason) => :refused(:impossible(reason))
     :possible(load) if grain.settle(load, terms) returns settlement => {
       if is_named_as_totals(row.name) { return :refused(:row_of_totals) }
       if original is some(line) { :refused(:repeats(line)) } else { :paid(load, settlement) }

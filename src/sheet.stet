@@ -68,8 +68,8 @@ pub fn parse_percent(cell: Str) -> Percent? {
   Percent.of(try FourPlaces.read(cell.trim_suffix("%")))
 }
 
-pub fn not_a_percentage(cell: Str, what: Str, range: Str) -> BadLine {
-  BadLine { reason: "{what} \"{cell}\" isn't a percentage from {range}, with up to 4 decimals" }
+pub fn not_a_percentage(cell: Str, what: Str, range: Str) -> Text {
+  "{what} \"{cell}\" isn't a percentage from {range}, with up to 4 decimals"
 }
 
 pub spec fn percent_in(cell: Text) -> FourPlaces? { FourPlaces.read(cell.trim_suffix("%")) }
