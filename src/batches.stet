@@ -1,7 +1,8 @@
 // Sorts a day's lines by farmer and crop, into a batch for each ticket.
 import ./crops { Crop, Crops }
-import ./load_row { Account, Row }
+import ./load_row { Row }
 import ./payable
+import ./ticket { Account }
 
 // A farmer is ordered and spelled by their first line that's on a ticket.
 pub data Farmer { line: Size, name: Text }
@@ -9,10 +10,10 @@ pub data Farmer { line: Size, name: Text }
 pub data Batch { farmer: Farmer, crop: Crop, rows: List<Row> }
 
 pub spec fn has_a_ticket(row: Row, known: Crops) -> Bool {
-  row.account is some(named)
-    and named.farmer.size > 0
-    and not payable.is_named_as_totals(named.farmer)
-    and known.by_name.has(named.crop.lower_ascii())
+  row.readings is not :impossible(:malformed, _)
+    and row.farmer.size > 0
+    and not payable.is_named_as_totals(row.farmer)
+    and known.by_name.has(row.crop().lower_ascii())
 }
 
 // Why a row belongs on no ticket.
@@ -30,33 +31,25 @@ pub fn NoTicket.wording(self) -> Text {
 pub fn why_no_ticket(row: Row, known: Crops) -> NoTicket? {
   claim (result is none) == has_a_ticket(row, known)
 
-  account = row.account else {
-    return if row.readings is :impossible(_, reason) { :malformed(reason) } else { :no_farmer }
-  }
-
-  if account.farmer.is_empty() { return :no_farmer }
-  if payable.is_name_for_totals(account.farmer) { return :row_of_totals }
-  if not known.by_name.has(account.crop.lower_ascii()) { return :no_terms(account.crop) }
+  if row.readings is :impossible(:malformed, reason) { return :malformed(reason) }
+  if row.farmer.is_empty() { return :no_farmer }
+  if payable.is_name_for_totals(row.farmer) { return :row_of_totals }
+  if not known.by_name.has(row.crop().lower_ascii()) { return :no_terms(row.crop()) }
   none
 }
 
 // The account whose ticket a row belongs on, in lower case.
 fn key_of(row: Row, known: Crops) -> Account? {
   if why_no_ticket(row, known) is not none { return none }
-  account = try row.account
-  Account { farmer: account.farmer.lower_ascii(), crop: account.crop.lower_ascii() }
+  Account { farmer: row.farmer.lower_ascii(), crop: row.crop().lower_ascii() }
 }
 
-fn farmer_of(row: Row) -> Farmer {
-  account = row.account else panic("a row that's on a ticket has an account")
-  Farmer { line: row.line, name: account.farmer }
-}
+fn farmer_of(row: Row) -> Farmer { Farmer { line: row.line, name: row.farmer } }
 
 // Whether a row names a batch's farmer and crop, in any case.
 spec fn is_for(row: Row, batch: Batch) -> Bool {
-  row.account is some(named)
-    and named.farmer.lower_ascii() == batch.farmer.name.lower_ascii()
-    and named.crop.lower_ascii() == batch.crop.name.lower_ascii()
+  row.farmer.lower_ascii() == batch.farmer.name.lower_ascii()
+    and row.crop().lower_ascii() == batch.crop.name.lower_ascii()
 }
 
 // Whether a batch has its crop's terms, and all of its own rows, in order, and nobody else's.

@@ -1,11 +1,11 @@
 // Lays out a day: its tickets, the lines that are on none of them, and the summary.
 import ./batches { Batch }
 import ./crops { Crops }
-import ./load_row { Account, Row }
+import ./load_row { Row }
 import ./payable
 import ./refusal { Refusal }
 import ./summary { Summary }
-import ./ticket { Ticket }
+import ./ticket { Account, Ticket }
 
 // `refusals` are in the order that the text shows them.
 pub type Day { pub readonly text: Text, pub readonly refusals: List<Refusal>, summary: Summary }

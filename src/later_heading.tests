@@ -1,3 +1,4 @@
+import ./load_row { wet_readings }
 import ./loads
 import ./samples { heading, wet_load }
 import ./sheet { BadFile }
@@ -35,7 +36,7 @@ test "a repeated heading, or a bad line with a column's name in it, is only refu
   )
   rows = loads.read("{heading}{line}\nB,80000,26000,18.5,2\n")
   expect rows.size == 2 and rows[0].readings is :impossible(_, _)
-  expect rows[1].readings == :possible(wet_load)
+  expect rows[1].readings == wet_readings("B,80000,26000,18.5,2")
 }
 
 test "a load with unreal moisture is only refused, even if its note is like a heading" {

@@ -15,19 +15,20 @@ pub type Columns {
   pub readonly empty: Size,
   pub readonly moisture: Size,
   pub readonly dockage: Size,
-  pub readonly account: AccountColumns?,
-  pub readonly crops: List<Size>,
+  pub readonly farmer: Size?,
+  pub readonly crops: List<Size>,     // Sheets that were merged may each bring one.
+  pub readonly caseless: List<Size>,  // A repeat may spell these cells in another case.
 }
   claim every at in [@name, @loaded, @empty, @moisture, @dockage] { at < @headings.size }
-  claim if @account is some(at) { at.farmer < @headings.size and at.crop < @headings.size }
+  claim if @farmer is some(at) { at < @headings.size }
   claim every at in @crops { at < @headings.size }
-
-pub data AccountColumns { farmer: Size, crop: Size }
 
 fn find_crop_columns(headings: [Text]) -> List<Size> {
   claim every at: Size {
     result.has(at) == (at < headings.size and headings[at].equals_no_case_ascii("crop"))
   }
+
+  claim result.size == headings.count(heading => heading.equals_no_case_ascii("crop"))
 
   var found = List<Size>()
   for at, heading in headings {
@@ -57,31 +58,38 @@ pub fn read_columns(line: Str, scope: Scope) -> Columns {
       and is_headed(cells, result.dockage, "dockage")
   }
 
-  claim if succeeds { (result.account is none) == (scope is :one_ticket) }
-  claim if succeeds and result.account is some(at) {
-    cells = split_cells(line)
-    is_headed(cells, at.farmer, "farmer") and is_headed(cells, at.crop, "crop")
-  }
+  claim if succeeds { result.crops == find_crop_columns(split_cells(line)) }
 
-  claim if succeeds and scope is :one_ticket {
-    result.crops == find_crop_columns(split_cells(line))
+  // Only a day's file has farmers. It has one column of crops, and case is ignored in just those
+  // two.
+  claim if succeeds and scope is :one_ticket { result.farmer is none and result.caseless == [] }
+  claim if succeeds and scope is :whole_day {
+    cells = split_cells(line)
+    result.farmer is some(farmer_at)
+      and result.crops is [crop_at]
+      and is_headed(cells, farmer_at, "farmer")
+      and is_headed(cells, crop_at, "crop")
+      and result.caseless == [farmer_at, crop_at]
   }
 
   headings = split_cells(line)
-  Columns {
+  var columns = Columns {
     headings,
     name: find_column(headings, "load"),
     loaded: find_column(headings, "loaded"),
     empty: find_column(headings, "empty"),
     moisture: find_column(headings, "moisture"),
     dockage: find_column(headings, "dockage"),
-    account: match scope {
-      :one_ticket => none
-      :whole_day => AccountColumns {
-        farmer: find_column(headings, "farmer"),
-        crop: find_column(headings, "crop"),
-      }
-    },
-    crops: if scope is :one_ticket { find_crop_columns(headings) } else { [] },
+    farmer: none,
+    crops: find_crop_columns(headings),
+    caseless: [],
   }
+
+  if scope is :whole_day {
+    farmer = find_column(headings, "farmer")
+    columns.farmer = farmer
+    columns.caseless = [farmer, find_column(headings, "crop")]
+  }
+
+  columns
 }

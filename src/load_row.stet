@@ -3,28 +3,35 @@ import ./grain { Load, Moisture, Percent, ScaleWeight, max_pounds }
 import ./load_columns { Columns, Scope, read_columns }
 import ./sheet { not_a_percentage, parse_percent, percent_in, split_cells }
 
-pub type Readings = possible(Load) | impossible(Fault, reason: Text)
+// The name, farmer and crops are as the line spells them, and are empty if it doesn't give them.
+pub data Row {
+  line: Size,
+  name: Text = "",
+  farmer: Text = "",
+  crops: List<Text> = [],  // its cell in each column that's headed `crop`
+  readings: Readings,
+}
+
+pub type Readings = possible(Load, RepeatKey) | impossible(Fault, reason: Text)
+
+// Loads with the same key are repeats. It's every cell of the line, in lower case where that
+// doesn't count.
+pub type RepeatKey { cells: List<Text> }
 
 pub type Fault =
   | malformed        // The line can't be split into a cell for each heading.
   | unreal_moisture  // Its only fault is moisture from 0 to 100 that no grain has.
   | bad_cell         // Anything else is wrong with its name or its readings.
 
-// Whose grain a line is, and of what crop. Each account gets a ticket of its own.
-pub data Account { farmer: Text, crop: Text }
+// The first crop that a row names, or "" if it names none.
+pub fn Row.crop(self) -> Str {
+  claim if @crops.find_where(cell => cell.size > 0) is some(at) {
+    result == @crops[at]
+  } else {
+    result == ""
+  }
 
-// `cells` has every column, without the quotes and spaces around each cell. It's empty if the line
-// can't be split, and `name` is empty then or if the line has none. A row has an `account` if it's
-// from a day's file, and has a cell for each heading. If it's a possible load too, `cells` has its
-// farmer and crop in lower case, since rows with the same `cells` are repeats. A possible load that
-// isn't from a day's file has `crops` instead: its cell in each column that's headed `crop`.
-pub data Row {
-  line: Size,
-  name: Text,
-  cells: List<Text>,
-  readings: Readings,
-  account: Account? = none,
-  crops: List<Text> = [],
+  @crops.first_where(cell => not cell.is_empty()) else ""
 }
 
 // Commas count only between thousands, since 800,5 may mean 800.5. Zeros may follow a point, except
@@ -117,25 +124,16 @@ fn read_load(cells: [Text], columns: Columns) -> Load {
   Load { loaded, empty, moisture, dockage }
 }
 
-fn read_account(cells: [Text], columns: Columns) -> Account? {
+fn repeat_key(take cells: List<Text>, columns: Columns) -> RepeatKey {
   require cells.size == columns.headings.size
 
-  at = try columns.account
-  Account { farmer: cells[at.farmer], crop: cells[at.crop] }
+  for at in columns.caseless { cells[at] = cells[at].lower_ascii() }
+  RepeatKey { cells }
 }
 
-fn fold_account_case(take cells: List<Text>, columns: Columns) -> List<Text> {
-  if columns.account is some(at) {
-    cells[at.farmer] = cells[at.farmer].lower_ascii()
-    cells[at.crop] = cells[at.crop].lower_ascii()
-  }
-
-  cells
-}
-
-// A cell as it's compared with a paid line's. Case is ignored only in a day's farmer and crop.
+// A cell as it's compared with a paid line's.
 spec fn as_compared(cells: [Text], at: Int, columns: Columns) -> [u8] {
-  if columns.account is some(named) and (at == named.farmer or at == named.crop) {
+  if columns.caseless.any(column => column == at) {
     cells[at].lower_ascii().bytes
   } else {
     cells[at].bytes
@@ -144,51 +142,44 @@ spec fn as_compared(cells: [Text], at: Int, columns: Columns) -> [u8] {
 
 pub fn read_row(line: Size, text: Str, columns: Columns) -> Row {
   // An impossible reading never becomes a load, and a possible one is never turned away.
-  claim (result.readings is :possible(_))
+  claim (result.readings is :possible(_, _))
     == (split_cells(text) returns all and is_possible(all, columns))
 
   // The load has the cells, the name and the readings that its line has, unrounded.
-  claim if result.readings is :possible(found) {
+  claim if result.readings is :possible(found, key) {
     all = split_cells(text)
-    result.cells.size == all.size
-      and (every at in 0..all.size { result.cells[at].bytes == as_compared(all, at, columns) })
+    key.cells.size == all.size
+      and (every at in 0..all.size { key.cells[at].bytes == as_compared(all, at, columns) })
       and result.name == all[columns.name]
       and is_as_written(found, all, columns)
-      and result.crops == columns.crops.map(at => all[at])
   }
 
-  // A line of a day's file has the farmer and the crop under those headings, whatever its readings.
-  claim if columns.account is some(at)
-      and split_cells(text) returns all
-      and all.size == columns.headings.size {
-    result.account is some(named) and named.farmer == all[at.farmer] and named.crop == all[at.crop]
+  // A line with a cell for each heading has the farmer and the crops under theirs, whatever its
+  // readings. Any other is malformed, and has neither.
+  claim if split_cells(text) returns all and all.size == columns.headings.size {
+    result.readings is not :impossible(:malformed, _)
+      and result.farmer == (if columns.farmer is some(at) { all[at] } else { "" })
+      and result.crops == columns.crops.map(at => all[at])
   } else {
-    result.account is none
+    result.readings is :impossible(:malformed, _) and result.farmer == "" and result.crops == []
   }
 
   cells = split_cells(text) catch e {
-    return Row { line, name: "", cells: [], readings: :impossible(:malformed, e.reason) }
+    return Row { line, readings: :impossible(:malformed, e.reason) }
   }
 
   name: Text = cells.get(columns.name) else ""
   sheet.check_cell_count(cells, columns.headings.size) catch e {
-    return Row { line, name, cells, readings: :impossible(:malformed, e.reason) }
+    return Row { line, name, readings: :impossible(:malformed, e.reason) }
   }
 
-  account = read_account(cells, columns)
-  load = read_load(cells, columns) catch e {
-    return Row { line, name, cells, readings: :impossible(e.fault, e.reason), account }
-  }
-
+  farmer: Text = if columns.farmer is some(at) { cells[at] } else { "" }
   crops = columns.crops.map(at => cells[at])
-  Row {
-    line,
-    name,
-    cells: fold_account_case(cells, columns),
-    readings: :possible(load),
-    account,
-    crops,
+  load = read_load(cells, columns) catch e {
+    return Row { line, name, farmer, crops, readings: :impossible(e.fault, e.reason) }
   }
+
+  Row { line, name, farmer, crops, readings: :possible(load, repeat_key(cells, columns)) }
 }
 
 // Two loads are taken for repeats exactly when they differ in nothing but the case of a day's
@@ -200,13 +191,12 @@ pub proof fn only_the_case_of_an_account_is_ignored(
   scope: Scope,
 ) {
   claim if read_columns(heading, scope) returns columns
-      and read_row(1, one, columns).readings is :possible(_)
-      and read_row(2, other, columns).readings is :possible(_) {
+      and read_row(1, one, columns).readings is :possible(_, one_key)
+      and read_row(2, other, columns).readings is :possible(_, other_key) {
     a = split_cells(one)
     b = split_cells(other)
-    (read_row(1, one, columns).cells == read_row(2, other, columns).cells)
-      == every at in 0..columns.headings.size {
-        as_compared(a, at, columns) == as_compared(b, at, columns)
-      }
+    (one_key == other_key) == every at in 0..columns.headings.size {
+      as_compared(a, at, columns) == as_compared(b, at, columns)
+    }
   }
 }

@@ -3,9 +3,25 @@ import ./samples { heading, wet_load }
 
 fn readings_of(line: Str) -> Readings { loads.read("{heading}{line}")[0].readings }
 
+// What a line with no quotes has to be read as, if it holds wet_load.
+pub fn wet_readings(line: Str) -> Readings {
+  :possible(wet_load, RepeatKey { cells: line.split(',').map(cell => Text(cell)) })
+}
+
+fn load_of(line: Str) -> Load? {
+  if readings_of(line) is :possible(load, _) { load } else { none }
+}
+
 test "a load's readings are read back as they were written" (load: Load) {
-  expect readings_of("A,{load.loaded},{load.empty},{load.moisture},{load.dockage}")
-    == :possible(load)
+  expect load_of("A,{load.loaded},{load.empty},{load.moisture},{load.dockage}") == load
+}
+
+test "a spreadsheet's file is read, whatever its columns' order" {
+  file = "\u{feff}\r\nDockage, Farm ,EMPTY,Loaded,Moisture, Load\r\n,,,,,\r\n"
+    + "2%,Hill,\"26,000\", 80000 ,18.50%,\"Ng, 7\"\r\n"
+  cells: List<Text> = ["2%", "Hill", "26,000", "80000", "18.50%", "Ng, 7"]
+  expect loads.read(file)
+    == [Row { line: 4, name: "Ng, 7", readings: :possible(wet_load, RepeatKey { cells }) }]
 }
 
 test "a weight has to be whole pounds that a truck could weigh" {
@@ -16,13 +32,13 @@ test "a weight has to be whole pounds that a truck could weigh" {
 }
 
 test "a whole weight may be written with a point and zeros" {
-  expect readings_of("A,80000.0,\"26,000.00\",18.5,2") == :possible(wet_load)
+  expect load_of("A,80000.0,\"26,000.00\",18.5,2") == wet_load
 }
 
 type Places = Int where 0 <= it <= 6
 
 fn loaded_weight_of(cell: Str) -> Int? {
-  if readings_of("A,\"{cell}\",1,15,1") is :possible(load) { load.loaded } else { none }
+  if readings_of("A,\"{cell}\",1,15,1") is :possible(load, _) { load.loaded } else { none }
 }
 
 test "a weight is read by its value, however many places it has" (load: Load, places: Places) {
@@ -59,10 +75,9 @@ test "unreal moisture is a fault of its own only if the dockage is good" {
 }
 
 test "readings at the limits are possible" {
-  expect readings_of("A,1000000,1,60,0")
-    == :possible(Load { loaded: 1_000_000, empty: 1, moisture: 60, dockage: 0 })
-  expect readings_of("A,2,1,1,100")
-    == :possible(Load { loaded: 2, empty: 1, moisture: 1, dockage: 100 })
+  expect load_of("A,1000000,1,60,0")
+    == Load { loaded: 1_000_000, empty: 1, moisture: 60, dockage: 0 }
+  expect load_of("A,2,1,1,100") == Load { loaded: 2, empty: 1, moisture: 1, dockage: 100 }
 }
 
 test "a truck has to be heavier loaded than empty" {
@@ -82,7 +97,7 @@ test "a line needs a name, and a cell for each heading" {
 test "a line that ends before its name is refused" {
   readings = Readings.impossible(:malformed, "the line has 4 cells, and the heading has 5")
   expect loads.read("loaded,empty,moisture,dockage,load\n80000,26000,18.5,2\n")
-    == [Row { line: 2, name: "", cells: ["80000", "26000", "18.5", "2"], readings }]
+    == [Row { line: 2, name: "", readings }]
 }
 
 test "a day's row has its farmer and crop, if it has a cell for each heading" {
@@ -93,11 +108,9 @@ test "a day's row has its farmer and crop, if it has a cell for each heading" {
     corn,Hill,D,80000,26000,18.5,2,
     corn,Hill,"E,80000,26000,18.5,2
     """
-  expect loads.read("Crop,FARMER,{heading}{lines}", :whole_day).map(row => row.account) == [
-    Account { farmer: "Ridge, Inc", crop: "Corn" },
-    Account { farmer: "", crop: "" },
-    none,
-    none,
-    none,
-  ]
+  rows = loads.read("Crop,FARMER,{heading}{lines}", :whole_day)
+  expect rows.map(row => row.farmer) == ["Ridge, Inc", "", "", "", ""]
+  expect rows.map(row => row.crops) == [["Corn"], [""], [], [], []]
+  expect rows.map(row => row.readings is :impossible(:malformed, _))
+    == [false, false, true, true, true]
 }

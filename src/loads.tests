@@ -1,26 +1,19 @@
 import ./grain { Load }
-import ./load_row { Readings }
+import ./load_row { Readings, wet_readings }
 import ./samples { heading, wet_load }
 import ./sheet { BadFile }
-
-test "a spreadsheet's file is read, whatever its columns' order" {
-  file = "\u{feff}\r\nDockage, Farm ,EMPTY,Loaded,Moisture, Load\r\n,,,,,\r\n"
-    + "2%,Hill,\"26,000\", 80000 ,18.50%,\"Ng, 7\"\r\n"
-  cells: List<Text> = ["2%", "Hill", "26,000", "80000", "18.50%", "Ng, 7"]
-  expect read(file) == [Row { line: 4, name: "Ng, 7", cells, readings: :possible(wet_load) }]
-}
 
 test "stray quotes don't swallow the loads between them" {
   rows = read("{heading}\",2,1,15,1\nB,80000,26000,18.5,2\n\",2,1,15,1\n")
   unclosed = Readings.impossible(:malformed, "a quote isn't closed")
-  expect rows.map(row => row.readings) == [unclosed, :possible(wet_load), unclosed]
+  expect rows.map(row => row.readings) == [unclosed, wet_readings("B,80000,26000,18.5,2"), unclosed]
 }
 
 test "each line of a quoted note is read by itself" {
   rows = read("note,{heading}\"wet\n,B,80000,26000,18.5,2\nin places\",A,2,1,15,1\n")
   expect rows.map(row => row.readings) == [
     :impossible(:malformed, "a quote isn't closed"),
-    :possible(wet_load),
+    wet_readings(",B,80000,26000,18.5,2"),
     :impossible(:malformed, "an unquoted cell contains a quote"),
   ]
 }
@@ -95,7 +88,7 @@ fn Export.text(self, layout: Layout) -> Text {
 }
 
 fn loads_in(file: Str) -> List<Load> {
-  read(file).filter_map(row => if row.readings is :possible(load) { load } else { none })
+  read(file).filter_map(row => if row.readings is :possible(load, _) { load } else { none })
 }
 
 test "a file gives its own loads, however it's laid out" (file: Export, layout: Layout) {

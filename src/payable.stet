@@ -1,7 +1,7 @@
 // Decides which of a ticket's rows are paid, and why the others are refused.
 import ./grain { Load, Moisture, Settlement, Terms }
 import ./layout { short }
-import ./load_row { Row }
+import ./load_row { RepeatKey, Row }
 
 pub type Verdict = paid(Load, Settlement) | refused(Reason)
 
@@ -26,7 +26,7 @@ fn judge_alone(row: Row, terms: Terms) -> Verdict {
   claim result == verdict_of(row, none, terms)
 
   load = match row.readings {
-    :possible(load) => load
+    :possible(load, _) => load
     :impossible(_, reason) => return :refused(:impossible(reason))
   }
 
@@ -46,24 +46,28 @@ pub fn is_payable(row: Row, terms: Terms) -> Bool {
 }
 
 // The lines that one ticket has paid so far.
-pub type PaidLines { by_key: Map<List<Text>, Size> }
+pub type PaidLines { by_key: Map<RepeatKey, Size> }
 
 pub fn PaidLines.new() -> PaidLines { PaidLines { by_key: Map() } }
 
-pub spec fn PaidLines.line_of(self, key: List<Text>) -> Size? { @by_key.get(key) }
+pub spec fn PaidLines.line_of(self, key: RepeatKey?) -> Size? { @by_key.get(try key) }
 
 // Gives the verdict on a ticket's next row, and remembers the row if it's paid.
 pub fn PaidLines.judge(edit self, row: Row, terms: Terms) -> Verdict {
-  claim result == verdict_of(row, (old self).line_of(row.cells), terms)
-  claim every key: List<Text> {
+  claim result == verdict_of(row, (old self).line_of(key_of(row)), terms)
+  claim every key: RepeatKey {
     @line_of(key)
-      == if result is :paid(_, _) and key == row.cells { row.line } else { (old self).line_of(key) }
+      == if result is :paid(_, _) and key == key_of(row) {
+        row.line
+      } else {
+        (old self).line_of(key)
+      }
   }
 
   verdict = judge_alone(row, terms)
-  if verdict is :paid(_, _) {
-    if @by_key.get(row.cells) is some(line) { return :refused(:repeats(line)) }
-    @by_key[row.cells] = row.line
+  if verdict is :paid(_, _) and row.readings is :possible(_, key) {
+    if @by_key.get(key) is some(line) { return :refused(:repeats(line)) }
+    @by_key[key] = row.line
   }
 
   verdict
@@ -79,14 +83,19 @@ pub spec fn is_named_as_totals(name: Str) -> Bool {
 
 // What a row has to be paid unless it's a repeat, or none if it has to be refused anyway.
 pub spec fn owed(row: Row, terms: Terms) -> Settlement? {
-  :possible(load) = row.readings else return none
+  :possible(load, _) = row.readings else return none
   if is_named_as_totals(row.name) { return none }
   if grain.settle(load, terms) returns settlement { settlement } else { none }
 }
 
-// The number of the line in `paid` that has these cells.
-pub spec fn line_with(cells: [Text], paid: [Row]) -> Size? {
-  paid.first_where(row => row.cells == cells)?.line
+spec fn key_of(row: Row) -> RepeatKey? {
+  if row.readings is :possible(_, key) { key } else { none }
+}
+
+// The number of the line in `paid` that has this key.
+pub spec fn line_with(key: RepeatKey?, paid: [Row]) -> Size? {
+  if key is none { return none }
+  paid.first_where(row => key_of(row) == key)?.line
 }
 
 // What has to become of a row. `original` is the paid line above it that has the same cells. A
@@ -94,23 +103,23 @@ pub spec fn line_with(cells: [Text], paid: [Row]) -> Size? {
 spec fn verdict_of(row: Row, original: Size?, terms: Terms) -> Verdict {
   match row.readings {
     :impossible(_, reason) => :refused(:impossible(reason))
-    :possible(load) if grain.settle(load, terms) returns settlement => {
+    :possible(load, _) if grain.settle(load, terms) returns settlement => {
       if is_named_as_totals(row.name) { return :refused(:row_of_totals) }
       if original is some(line) { :refused(:repeats(line)) } else { :paid(load, settlement) }
     }
-    :possible(load) => :refused(:too_wet(grain.charged_moisture(load.moisture, terms)))
+    :possible(load, _) => :refused(:too_wet(grain.charged_moisture(load.moisture, terms)))
   }
 }
 
 pub spec fn paid_rows(rows: [Row], terms: Terms) -> [Row] {
   last = rows.last() else return []
   above = paid_rows(rows[..rows.size - 1], terms)
-  verdict = verdict_of(last, line_with(last.cells, above), terms)
+  verdict = verdict_of(last, line_with(key_of(last), above), terms)
   if verdict is :paid(_, _) { above + [last] } else { above }
 }
 
 pub spec fn verdict_below(above: [Row], row: Row, terms: Terms) -> Verdict {
-  verdict_of(row, line_with(row.cells, paid_rows(above, terms)), terms)
+  verdict_of(row, line_with(key_of(row), paid_rows(above, terms)), terms)
 }
 
 // The sum of one figure over the rows. A row that's owed nothing adds nothing.
@@ -128,12 +137,12 @@ pub proof fn nothing_is_overpaid(rows: [Row], terms: Terms) {
   spec paid = paid_rows(rows, terms)
 
   claim every at in 0..paid.size {
-    every above in 0..at { paid[above].cells != paid[at].cells }
+    every above in 0..at { key_of(paid[above]) != key_of(paid[at]) }
   }
 
   claim every row in paid {
     not is_named_as_totals(row.name)
-      and row.readings is :possible(load)
+      and row.readings is :possible(load, _)
       and 1 <= load.moisture <= 60
   }
 
@@ -149,7 +158,7 @@ pub proof fn only_payable_rows_are_paid(rows: [Row], terms: Terms) {
 // The farmer loses no load to the rule on repeats: a line with its cells is always paid.
 pub proof fn every_load_is_paid(rows: [Row], terms: Terms) {
   claim every row in rows {
-    owed(row, terms) is none or any paid in paid_rows(rows, terms) { paid.cells == row.cells }
+    owed(row, terms) is none or any paid in paid_rows(rows, terms) { key_of(paid) == key_of(row) }
   }
 
   if rows.size > 0 { every_load_is_paid(rows[..rows.size - 1], terms) }
@@ -165,7 +174,7 @@ pub proof fn a_repeat_changes_nothing(
   terms: Terms,
 ) {
   require above.has(original),
-    repeat == Row { ..original, line: repeat.line, account: repeat.account }
+    repeat == Row { ..original, line: repeat.line, farmer: repeat.farmer, crops: repeat.crops }
 
   claim paid_rows(above + [repeat] + below, terms) == paid_rows(above + below, terms)
 

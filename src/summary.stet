@@ -3,8 +3,7 @@ import printf
 import ./crops { Crops }
 import ./grain { Bushels, Dollars }
 import ./layout { add_amount, add_bushels, load_count }
-import ./load_row { Account }
-import ./ticket { Ticket }
+import ./ticket { Account, Ticket }
 
 type Tally { paid: Int = 0, refused: Int = 0, bushels: Bushels = 0, amount: Dollars = 0 }
 

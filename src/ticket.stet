@@ -2,11 +2,14 @@
 import printf
 import ./grain { Bushels, DeductionKind, Dollars, Load, Payment, Settlement, Deduction, Terms }
 import ./layout { add_amount, add_bushels, add_pounds, load_count, price_shown, row_title, short }
-import ./load_row { Account, Row }
+import ./load_row { RepeatKey, Row }
 import ./payable {
   PaidLines, Verdict, cents_for, line_with, owed, paid_rows, sum_of, verdict_below,
 }
 import ./refusal { Refusal }
+
+// Whose grain one of a day's tickets is for, and of what crop.
+pub data Account { farmer: Text, crop: Text }
 
 pub type Ticket {
   pub readonly text: Text,
@@ -193,7 +196,7 @@ spec fn announcements(rows: [Row], terms: Terms) -> [Refusal] {
 }
 
 spec fn weighed_in(row: Row) -> Int {
-  if row.readings is :possible(load) { load.loaded - load.empty } else { 0 }
+  if row.readings is :possible(load, _) { load.loaded - load.empty } else { 0 }
 }
 
 pub fn write(rows: [Row], terms: Terms, account: Account? = none) -> Ticket {
@@ -222,8 +225,8 @@ pub fn write(rows: [Row], terms: Terms, account: Account? = none) -> Ticket {
     invariant ticket.refusals == announcements(rows[..at], terms)
     invariant ticket.totals.loads + ticket.refusals.size == at
     invariant 0 <= ticket.totals.payable <= rows[..at].sum(done => weighed_in(done))
-    invariant every cells: List<Text> {
-      paid_lines.line_of(cells) == line_with(cells, paid_rows(rows[..at], terms))
+    invariant every key: RepeatKey {
+      paid_lines.line_of(key) == line_with(key, paid_rows(rows[..at], terms))
     }
 
     ticket.add(row, paid_lines.judge(row, terms), terms)
