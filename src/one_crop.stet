@@ -5,24 +5,29 @@ import ./load_row { Row }
 import ./payable { is_payable, paid_rows }
 import ./sheet { BadFile }
 
-// The crop that a row names in one of its columns of crops, or "" if it names none there. Merged
-// sheets may each fill a column of their own, so the first stands for the first that's filled.
-fn crop_in(row: Row, column: Size) -> Str {
-  claim if row.crops.get(column) is some(cell) and cell.size > 0 { result == cell }
+// Where two loads' crops are compared. Merged sheets may each fill a column of their own, so
+// agreeing in each column isn't enough.
+type Place = first_named | column(Size)
+
+// The crop that a row names in one place, or "" if it names none there.
+fn crop_in(row: Row, place: Place) -> Str {
+  claim if place is :column(at) and row.crops.get(at) is some(cell) { result == cell }
   claim result.size == 0 or row.crops.any(cell => cell == result)
 
-  if column > 0 { return row.crops.get(column) else "" }
-  row.crops.first_where(crop => not crop.is_empty()) else ""
+  match place {
+    :first_named => row.crop()
+    :column(at) => row.crops.get(at) else ""
+  }
 }
 
-spec fn differ_in(a: Row, b: Row, column: Size) -> Bool {
-  crop_in(a, column).size > 0
-    and crop_in(b, column).size > 0
-    and not crop_in(a, column).equals_no_case_ascii(crop_in(b, column))
+spec fn differ_in(a: Row, b: Row, place: Place) -> Bool {
+  crop_in(a, place).size > 0
+    and crop_in(b, place).size > 0
+    and not crop_in(a, place).equals_no_case_ascii(crop_in(b, place))
 }
 
 spec fn name_different_crops(a: Row, b: Row) -> Bool {
-  any column in 0..a.crops.size { differ_in(a, b, column) }
+  differ_in(a, b, :first_named) or any at in 0..a.crops.size { differ_in(a, b, :column(at)) }
 }
 
 // Whether no two of the loads that a ticket pays name different crops.
@@ -33,29 +38,29 @@ pub spec fn holds(rows: [Row], terms: Terms) -> Bool {
   }
 }
 
-fn shown(row: Row, column: Size) -> Text { printf.replace_control_chars(crop_in(row, column)) }
+fn shown(row: Row, place: Place) -> Text { printf.replace_control_chars(crop_in(row, place)) }
 
-fn check_column(rows: [read Row], column: Size, terms: Terms) {
+fn check_place(rows: [read Row], place: Place, terms: Terms) {
   claim succeeds == every a in rows {
     every b in rows {
-      not (is_payable(a, terms) and is_payable(b, terms) and differ_in(a, b, column))
+      not (is_payable(a, terms) and is_payable(b, terms) and differ_in(a, b, place))
     }
   }
 
   first = rows.first_where(row => {
-    not crop_in(row, column).is_empty() and is_payable(row, terms)
+    not crop_in(row, place).is_empty() and is_payable(row, terms)
   }) else return
 
   other = rows.first_where(row => {
-    crop = crop_in(row, column)
+    crop = crop_in(row, place)
     not crop.is_empty()
-      and not crop.equals_no_case_ascii(crop_in(first, column))
+      and not crop.equals_no_case_ascii(crop_in(first, place))
       and is_payable(row, terms)
   }) else return
 
   fail BadFile {
-    reason: "line {first.line} has crop \"{shown(first, column)}\" and line {other.line} has "
-      + "\"{shown(other, column)}\", so give each its terms with --terms",
+    reason: "line {first.line} has crop \"{shown(first, place)}\" and line {other.line} has "
+      + "\"{shown(other, place)}\", so give each its terms with --terms",
   }
 }
 
@@ -82,14 +87,16 @@ pub fn check(rows: [Row], terms: Terms) {
     if not row.crops.is_empty() { with_crops.push(row) }
   }
 
+  check_place(with_crops, :first_named, terms)
+
   columns = with_crops.max_by(row => row.crops.size)?.crops.size else 0
   for column in 0..columns {
     invariant every done in 0..column {
       every a in paid_rows(rows, terms) {
-        every b in paid_rows(rows, terms) { not differ_in(a, b, done) }
+        every b in paid_rows(rows, terms) { not differ_in(a, b, :column(done)) }
       }
     }
 
-    check_column(with_crops, column, terms)
+    check_place(with_crops, :column(column), terms)
   }
 }
