@@ -47,7 +47,7 @@ fn Day.add_ticket(edit self, account: Account, written: Ticket) {
   @summary.add(account, written)
 }
 
-fn Day.add_strays(edit self, strays: [Refusal]) {
+fn Day.add_strays(edit self, take strays: List<Refusal>) {
   claim @text.bytes == (old @text).bytes + strays_page(strays)
   claim @refusals.size == (old @refusals).size + strays.size
 
@@ -59,10 +59,10 @@ fn Day.add_strays(edit self, strays: [Refusal]) {
     invariant @text.bytes == above + stray_sections(strays[..at])
 
     @text += stray.section()
-    @refusals.push(stray)
   }
 
   @text += page_break
+  @refusals.append(strays)
 }
 
 // The sum over the paid loads of the batches that are wanted.
@@ -114,8 +114,9 @@ pub fn write(rows: [Row], known: Crops) -> Day {
   }
 
   strays = strays_in(rows, known)
+  on_no_ticket = strays.size
   day.add_strays(strays)
-  summary_page = day.summary.page(known, on_no_ticket: strays.size)
+  summary_page = day.summary.page(known, on_no_ticket)
   day.text += summary_page
   day
 }

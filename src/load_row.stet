@@ -14,9 +14,9 @@ pub data Row {
 
 pub type Readings = possible(Load, RepeatKey) | impossible(Fault, reason: Text)
 
-// Loads with the same key are repeats. It's every cell of the line, in lower case where that
-// doesn't count.
-pub type RepeatKey { cells: List<Text> }
+// Loads with the same key are repeats. It has every cell of the line, with a day's farmer and crop
+// in lower case. It's frozen so that a batch and a ticket can share it without copying the cells.
+pub type RepeatKey { cells: Frozen<List<Text>> }
 
 pub type Fault =
   | malformed        // The line can't be split into a cell for each heading.
@@ -128,7 +128,7 @@ fn repeat_key(take cells: List<Text>, columns: Columns) -> RepeatKey {
   require cells.size == columns.headings.size
 
   for at in columns.caseless { cells[at] = cells[at].lower_ascii() }
-  RepeatKey { cells }
+  RepeatKey { cells: Frozen.of(cells) }
 }
 
 // A cell as it's compared with a paid line's.

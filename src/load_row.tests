@@ -5,7 +5,7 @@ fn readings_of(line: Str) -> Readings { loads.read("{heading}{line}")[0].reading
 
 // What a line with no quotes has to be read as, if it holds wet_load.
 pub fn wet_readings(line: Str) -> Readings {
-  :possible(wet_load, RepeatKey { cells: line.split(',').map(cell => Text(cell)) })
+  :possible(wet_load, RepeatKey { cells: Frozen.of(line.split(',').map(cell => Text(cell))) })
 }
 
 fn load_of(line: Str) -> Load? {
@@ -20,8 +20,13 @@ test "a spreadsheet's file is read, whatever its columns' order" {
   file = "\u{feff}\r\nDockage, Farm ,EMPTY,Loaded,Moisture, Load\r\n,,,,,\r\n"
     + "2%,Hill,\"26,000\", 80000 ,18.50%,\"Ng, 7\"\r\n"
   cells: List<Text> = ["2%", "Hill", "26,000", "80000", "18.50%", "Ng, 7"]
-  expect loads.read(file)
-    == [Row { line: 4, name: "Ng, 7", readings: :possible(wet_load, RepeatKey { cells }) }]
+  expect loads.read(file) == [
+    Row {
+      line: 4,
+      name: "Ng, 7",
+      readings: :possible(wet_load, RepeatKey { cells: Frozen.of(cells) }),
+    },
+  ]
 }
 
 test "a weight has to be whole pounds that a truck could weigh" {

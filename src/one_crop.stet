@@ -78,13 +78,15 @@ pub fn check(rows: [Row], terms: Terms) {
 
   proof payable.only_payable_rows_are_paid(rows, terms)
 
-  // Without this, each short line would be looked at again for each column of crops.
+  // Without this, each bad line would be looked at again for each column of crops.
   var with_crops = List<read Row>()
   for at, row in rows {
     invariant every kept in with_crops { rows.has(kept) }
-    invariant every done in rows[..at] { done.crops.size == 0 or with_crops.has(done) }
+    invariant every done in rows[..at] {
+      done.crops.size == 0 or done.readings is :impossible(_, _) or with_crops.has(done)
+    }
 
-    if not row.crops.is_empty() { with_crops.push(row) }
+    if row.readings is :possible(_, _) and not row.crops.is_empty() { with_crops.push(row) }
   }
 
   check_place(with_crops, :first_named, terms)
