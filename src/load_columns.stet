@@ -22,6 +22,7 @@ pub type Columns {
   claim every at in [@name, @loaded, @empty, @moisture, @dockage] { at < @headings.size }
   claim if @farmer is some(at) { at < @headings.size }
   claim every at in @crops { at < @headings.size }
+  claim every at in @caseless { at < @headings.size }
 
 fn find_crop_columns(headings: [Text]) -> List<Size> {
   claim every at: Size {

@@ -127,7 +127,26 @@ fn read_load(cells: [Text], columns: Columns) -> Load {
 fn repeat_key(take cells: List<Text>, columns: Columns) -> RepeatKey {
   require cells.size == columns.headings.size
 
-  for at in columns.caseless { cells[at] = cells[at].lower_ascii() }
+  claim result.cells.size == columns.headings.size
+  claim every at in 0..columns.headings.size {
+    result.cells[at].bytes == as_compared(old cells, at, columns)
+  }
+
+  for done, column in columns.caseless {
+    invariant cells.size == columns.headings.size
+    invariant every at in 0..cells.size {
+      written = (old cells)[at]
+      cells[at].bytes
+        == if columns.caseless[..done].any(folded => folded == at) {
+          written.lower_ascii().bytes
+        } else {
+          written.bytes
+        }
+    }
+
+    cells[column] = cells[column].lower_ascii()
+  }
+
   RepeatKey { cells: Frozen.of(cells) }
 }
 

@@ -11,6 +11,7 @@ type Place = first_named | column(Size)
 
 // The crop that a row names in one place, or "" if it names none there.
 fn crop_in(row: Row, place: Place) -> Str {
+  claim if place is :first_named { result == row.crop() }
   claim if place is :column(at) and row.crops.get(at) is some(cell) { result == cell }
   claim result.size == 0 or row.crops.any(cell => cell == result)
 

@@ -54,10 +54,10 @@ pub spec fn PaidLines.line_of(self, key: RepeatKey?) -> Size? { @by_key.get(try 
 
 // Gives the verdict on a ticket's next row, and remembers the row if it's paid.
 pub fn PaidLines.judge(edit self, row: Row, terms: Terms) -> Verdict {
-  claim result == verdict_of(row, (old self).line_of(key_of(row)), terms)
+  claim result == verdict_of(row, (old self).line_of(repeat_key_of(row)), terms)
   claim every key: RepeatKey {
     @line_of(key)
-      == if result is :paid(_, _) and key == key_of(row) {
+      == if result is :paid(_, _) and key == repeat_key_of(row) {
         row.line
       } else {
         (old self).line_of(key)
@@ -88,14 +88,14 @@ pub spec fn owed(row: Row, terms: Terms) -> Settlement? {
   if grain.settle(load, terms) returns settlement { settlement } else { none }
 }
 
-spec fn key_of(row: Row) -> RepeatKey? {
+spec fn repeat_key_of(row: Row) -> RepeatKey? {
   if row.readings is :possible(_, key) { key } else { none }
 }
 
 // The number of the line in `paid` that has this key.
 pub spec fn line_with(key: RepeatKey?, paid: [Row]) -> Size? {
   if key is none { return none }
-  paid.first_where(row => key_of(row) == key)?.line
+  paid.first_where(row => repeat_key_of(row) == key)?.line
 }
 
 // What has to become of a row. `original` is the paid line above it that has the same cells. A
@@ -114,12 +114,12 @@ spec fn verdict_of(row: Row, original: Size?, terms: Terms) -> Verdict {
 pub spec fn paid_rows(rows: [Row], terms: Terms) -> [Row] {
   last = rows.last() else return []
   above = paid_rows(rows[..rows.size - 1], terms)
-  verdict = verdict_of(last, line_with(key_of(last), above), terms)
+  verdict = verdict_of(last, line_with(repeat_key_of(last), above), terms)
   if verdict is :paid(_, _) { above + [last] } else { above }
 }
 
 pub spec fn verdict_below(above: [Row], row: Row, terms: Terms) -> Verdict {
-  verdict_of(row, line_with(key_of(row), paid_rows(above, terms)), terms)
+  verdict_of(row, line_with(repeat_key_of(row), paid_rows(above, terms)), terms)
 }
 
 // The sum of one figure over the rows. A row that's owed nothing adds nothing.
@@ -137,7 +137,7 @@ pub proof fn nothing_is_overpaid(rows: [Row], terms: Terms) {
   spec paid = paid_rows(rows, terms)
 
   claim every at in 0..paid.size {
-    every above in 0..at { key_of(paid[above]) != key_of(paid[at]) }
+    every above in 0..at { repeat_key_of(paid[above]) != repeat_key_of(paid[at]) }
   }
 
   claim every row in paid {
@@ -158,7 +158,8 @@ pub proof fn only_payable_rows_are_paid(rows: [Row], terms: Terms) {
 // The farmer loses no load to the rule on repeats: a line with its cells is always paid.
 pub proof fn every_load_is_paid(rows: [Row], terms: Terms) {
   claim every row in rows {
-    owed(row, terms) is none or any paid in paid_rows(rows, terms) { key_of(paid) == key_of(row) }
+    owed(row, terms) is none
+      or any paid in paid_rows(rows, terms) { repeat_key_of(paid) == repeat_key_of(row) }
   }
 
   if rows.size > 0 { every_load_is_paid(rows[..rows.size - 1], terms) }
