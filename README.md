@@ -1,26 +1,36 @@
 # Grain shrink ticket calculator
 
-Turns truck scale weights into payable bushels. It takes dockage, moisture shrink and handling loss
-in the order that you state, and prints the working, so a farmer can check the ticket by hand.
-It can also settle a whole day in dollars, by farmer and crop.
+This command is for the scale clerk at a grain elevator. It reads a file of truckloads, and prints a
+ticket with the bushels payable on each. The ticket shows its working, so a farmer can check it by
+hand. The command can also settle a whole day in dollars, by farmer and crop.
 
-## Running it
+A truck's loaded weight less its empty weight is the grain delivered. Three deductions follow:
 
-Put the loads in a CSV file, one on each line, as in examples/loads.csv. Weights are whole pounds,
-and moisture and dockage are percentages.
+- **Dockage** is the share of the load that's chaff and other foreign matter.
+- **Moisture shrink** takes a percentage for each point of moisture above the buyer's standard.
+  Drier grain loses nothing to shrink, and earns nothing extra.
+- **Handling loss** is a fixed percentage that allows for spills and dust.
+
+You state their order, and each comes off the weight that the one before left.
+
+## Getting one ticket
+
+Put the loads in a CSV file, one on each line. Weights are whole pounds, and moisture and dockage
+are percentages. The headings may be in any order and any case, and you may add other columns. This
+is examples/loads.csv:
 
     load,loaded,empty,moisture,dockage
     101,80000,26000,18.5,2
     102,61240,24180,13.9,0.8
 
-Build the program, and give it the file (or `-` for standard input) and the buyer's terms. All five
-options are required, unless you give `--terms` (below). `--shrink` is the percentage taken for each
-point above the standard. The standard is from 1 to 100, or 0 for buying dry matter. Anything
-between is an error, since a spreadsheet may save 15% as 0.15.
+Build the program. Then give it the file, or `-` for standard input, and the buyer's terms:
 
     stet build
     tmp/main examples/loads.csv --standard 15 --shrink 1.4 --handling 0.5 \
       --pounds-per-bushel 56 --order dockage,moisture,handling
+
+All five options are required. These say that the standard moisture is 15%, that shrink is 1.4% for
+each point above it, that handling loss is 0.5%, and that a bushel is 56 pounds.
 
 The ticket begins with the terms and ends with totals. Between them, each load looks like this:
 
@@ -36,222 +46,230 @@ The ticket begins with the terms and ends with totals. Between them, each load l
       Payable bushels       894.20 bu   50,075 / 56
 
 Each deduction is rounded to the nearest pound before it's subtracted, and bushels to the nearest
-hundredth. Halves go up.
+hundredth. Halves go up. Each total is the sum of the printed figures.
 
 If the buyer charges moisture in steps, add `--moisture-step` with 0.1, 0.25, 0.5 or 1. Each reading
-is then rounded up to a multiple of the step, and shrink and drying are worked from that figure. The
-ticket's terms name the step, and a load whose moisture was changed shows both figures:
+is then rounded up to a multiple of the step, and charged at that figure. The ticket names the step,
+and shows both figures, as in `Moisture 18.2% (taken as 18.5%)`.
 
-      Moisture 18.2% (taken as 18.5%), dockage 2%
-
-A step never carries dry grain over the standard. With a standard of 15.5 and a step of 1, a reading
-of 15.2 stays 15.2 and has no shrink or drying, while 15.6 is taken as 16.
-
-A load with an impossible reading is marked REFUSED, with the reason, and left out of the totals.
-The other loads are still paid. These are impossible:
-
-- a weight that isn't whole pounds from 1 to 1,000,000, or a loaded weight not above the empty one
-- moisture that's missing, or outside 1 to 60 as written, such as a spreadsheet's 0.185 for 18.5%
-- dockage that's missing, or outside 0 to 100
-- moisture so high, after any step, that the shrink would be more than 100%
-
-Nothing checks that a possible reading is true. Moisture of 1.85 that was meant as 18.5 is paid as
-dry grain, and dockage of 0.02 that was meant as 2% is taken as 0.02%. Shrink or handling
-that's given as a fraction is believed too, and so is drying that's given in cents.
-
-A spreadsheet's row of totals is refused too, if its whole name is `total`, `totals`, `subtotal` or
-`grand total`, in any case. Other names are paid, such as `Total Ag 7`. So a row of totals that's
-named `Total:`, `Sum` or `Monday total` isn't caught. Nor is `Total` under any column but `load`, or
-`farmer` with `--terms`.
-
-A line is refused as a repeat if every cell, in ignored columns too, has the same text as on an
-earlier line that was paid, however far above. Quotes and spaces around a cell don't count. Lines
-that differ in any cell are both paid, even by `2` against `2.0`. So a load that's entered again
-with any change isn't caught, and nor is one that was paid on another ticket. If two real loads
-match in every cell, the second is refused, so add a column such as the time to tell them apart.
-
-A line that has a bad reading, or too much shrink, is refused for that, and not as a row of totals
-or a repeat.
-
-The five options are one crop's terms. So there's no ticket if two loads that would be paid name
-different crops in a column headed `crop`: use `--terms` for those. The case of A to Z doesn't
-count, and an empty cell names no crop. Several farmers may share a ticket.
-
-The loads or the terms may be read short, with no warning, if the file was cut or is still being
-saved. The last line needs no line ending, so dockage of 12 could even be read as 1.
-
-A quoted cell can't span lines. Each line of such a note is read by itself, so the load that it
-belongs to is refused, and a line inside it that looks like a load is paid.
-
-Files can be joined if each starts on a new line, and their headings match in every cell, in ignored
-columns too. The case of A to Z, a byte-order mark, and the quotes and spaces that a cell may have
-don't count. The repeated heading is then refused, like any line that isn't a load. If a later
-heading differs there's no ticket, and nor is there if it can't be split, as `"load", "loaded", …`
-can't, with spaces outside its quotes.
-
-A later heading with fewer than three of the usual names isn't noticed, so its loads are read under
-the first. A name doesn't count if it's stuck to a word that ended the file above. And a bad load
-whose note lists three of the names can be taken for a heading, and stop the ticket.
+A line that can't be paid, such as a load with an impossible reading, is marked `REFUSED` and left
+out of the totals. The reason is on the ticket and on standard error, and the other loads are still
+paid.
 
 The exit code is 0 if every load was paid, 1 if some were refused, 2 if a bad option or file meant
 no ticket, and 3 if the ticket couldn't be written. It's 141 if a pipe was closed early.
 
 ## Settling a day
 
-Give `--terms FILE` in place of the five options. It can't be given with any of them, with
-`--moisture-step`, or as `-`.
+A day's file also names each load's farmer and crop. This is examples/day.csv:
 
-    tmp/main examples/day.csv --terms examples/terms.csv
+    load,farmer,crop,loaded,empty,moisture,dockage
+    101,Hill Farm,corn,80000,26000,18.5,2
+    102,Creek Farm,corn,61240,24180,13.9,0.8
+    103,Hill Farm,soybeans,80000,26000,15,1
 
-The terms are a CSV file with a line for each crop. Each term has its option's limits, and a
-percentage may end in %. Price and drying are dollars a bushel, from 0 to 100 with up to 4 decimals,
-and may begin with $. A bad line, or an empty or repeated crop, means no output and exit code 2,
-even if no load has that crop.
+A second file has each crop's terms. Its price is in dollars a bushel, and drying is what comes off
+that price for each point of moisture above the standard. You may add a `moisture-step` column, and
+leave it empty for a crop that has no step. This is examples/terms.csv:
 
     crop,standard,shrink,handling,pounds-per-bushel,order,price,drying
     corn,15,1.4,0.5,56,"dockage,moisture,handling",4.25,0.04
+    soybeans,13,1.5,0,60,"moisture,dockage,handling",10.1,0.055
+    wheat,13.5,1.2,0.25,60,"dockage,handling,moisture",6,0
 
-The terms may also have one `moisture-step` column. A crop whose cell is empty has no step. Any
-other heading with `step` in it, in any case, is a bad line. Other extra columns are ignored.
+Give that file in place of the options:
 
-The loads' file then needs `farmer` and `crop` columns too. They match whatever the case of A to Z,
-but any other difference, such as `Hill Farms` for `Hill Farm`, makes another farmer. So a load
-that's entered again under `HILL FARM` is refused as a repeat. Its other cells need the same text.
-Any text is a farmer, even ditto marks.
+    tmp/main examples/day.csv --terms examples/terms.csv
 
-Each farmer gets a ticket for each of their crops, even if all its lines are refused. Farmers are
-ordered and spelled by their first line that's on a ticket, and crops as in the terms. Each paid
-load ends with its amount:
+Each farmer gets a ticket for each of their crops, and each paid load ends with its amount:
 
       Amount due         $3,675.16      894.20 x $4.11 ($4.25 less 3.5 over x $0.04)
 
-A load's price is its crop's, less drying for each point of moisture over the standard, in
-proportion. It's never rounded, and never below 0. The amount is the printed bushels times that
-price, to the nearest cent, with halves going up. Each total is the sum of printed amounts.
+Drying is charged in proportion, on the same moisture as shrink. The price that's left is never
+rounded, and never below 0. The amount is the printed bushels times that price, to the nearest cent,
+with halves going up.
 
-After the tickets, `NOT ON ANY TICKET` refuses each line that can't be split or has the wrong number
-of cells, has no farmer, has one of the four names for totals as its farmer, or has a crop with no
-terms. The first of those that applies is the reason. `DAY SUMMARY` comes last, with each crop's
-bushels and amount, each farmer's amount and the day's. A form feed puts each part on its own page.
+After the tickets, `NOT ON ANY TICKET` refuses any lines that belong on none. `DAY SUMMARY` comes
+last, with each crop's bushels and amount, each farmer's amount and the day's. A form feed puts each
+part on its own page. This day ends:
 
-200,000 loads take about a second. If each has its own farmer, they take up to about 1.6 seconds,
-and 550 MB of memory.
+    Farmer Hill Farm, 2 loads
+      Amount due        $12,309.22
+
+    Farmer Creek Farm, 1 load
+      Amount due         $2,776.14
+
+    Total of 3 loads
+      Amount due        $15,085.36
+
+## Limits
+
+NOTES.md has the finer rules, such as how numbers may be written.
+
+### What's refused
+
+A line is refused for the first of these that applies:
+
+1. It has an impossible reading. Weights have to be whole pounds from 1 to 1,000,000, with the
+   loaded weight above the empty one. Moisture has to be from 1 to 60 as written, so a spreadsheet's
+   0.185 for 18.5% is refused. Dockage has to be from 0 to 100. None may be missing.
+2. Its moisture is so high, after any step, that the shrink would be more than 100%.
+3. It's a row of totals: its whole name is `total`, `totals`, `subtotal` or `grand total`, in any
+   case. A name such as `Total Ag 7` is paid.
+4. It's a repeat: every cell, in extra columns too, has the same text as on an earlier line that was
+   paid, however far above. Quotes and spaces around a cell don't count, and with `--terms`, nor
+   does the case of the farmer or crop. Two loads may share a name. If two real loads could match in
+   every cell, add a column such as the time to tell them apart.
+
+In a day, a line is on no ticket if it can't be split or has the wrong number of cells, has no
+farmer, has one of the four names for totals as its farmer, or has a crop with no terms. The first
+of those that applies is the reason.
+
+### What gives no output
+
+- **A bad term.** Shrink and handling are from 0 to 100, and the pounds per bushel are above 0. The
+  standard is from 1 to 100, or 0 for buying dry matter. Anything between is an error, since a
+  spreadsheet may save 15% as 0.15. `--terms` can't be `-`, or be given with any of the five options
+  or `--moisture-step`.
+- **A bad line in the file of terms,** even if no load has its crop. Each term has its option's
+  limits, and a percentage may end in %. Price and drying are from 0 to 100 with up to 4 decimals,
+  and may begin with $. An empty or repeated crop is bad. So is any heading but `moisture-step` that
+  has `step` in it, in any case. Other extra columns are ignored.
+- **Two crops without `--terms`.** The five options are one crop's terms, so two loads that would be
+  paid can't name different crops in a column headed `crop`. The case of A to Z doesn't count, and
+  an empty cell names no crop.
+- **Joined files whose headings differ.** Files can be joined if each starts on a new line, and
+  their headings match in every cell, in extra columns too. The case of A to Z, a byte-order mark,
+  and the quotes and spaces that a cell may have don't count. The repeated heading is then refused,
+  like any line that isn't a load. A later heading that can't be split gives no output either, as
+  with the spaces outside the quotes of `"load", "loaded", …`.
+- **A bad load whose note lists three of the columns' usual names.** It can be taken for a later
+  heading.
+- **A total too large for 64 bits,** which is checked as the program runs. That takes over 900
+  million loads, or with `--terms`, over 9 million that are each worth the most possible, $10
+  billion.
+
+### What isn't caught
+
+- **A wrong number that's possible is believed.** Moisture of 1.85 that was meant as 18.5 is paid as
+  dry grain, and dockage of 0.02 that was meant as 2% is taken as 0.02%. Shrink or handling that's
+  given as a fraction is believed too, and so is drying that's given in cents.
+- **A row of totals under another name is paid,** such as `Total:`, `Sum` or `Monday total`. So is
+  one with `Total` under any column but `load`, or `farmer` with `--terms`.
+- **A load that's entered again with any change is paid twice,** even for `2` against `2.0`, or
+  without `--terms`, `Ann` against `ANN`. So is a load that was paid on another ticket.
+- **Any text is a farmer,** even ditto marks or `#N/A`. Farmers and crops match whatever the case of
+  A to Z, but any other difference makes another farmer, as with `Hill Farms` for `Hill Farm`, or
+  `JOSÉ` for `José`. With a no-break space or a separate accent, the two can even print alike.
+- **Without `--terms`, a ticket names no farmer or crop.** Several farmers may share it, and nothing
+  checks that the options are the right crop's.
+- **A misspelled `moisture-step` heading means no step** if it no longer has `step` in it.
+- **A file that was cut, or is still being saved, may be read short,** whether it's the loads or the
+  terms. The last line needs no line ending, so dockage of 12 could even be read as 1.
+- **A quoted cell can't span lines.** Each line of such a note is read by itself, so the load that
+  it belongs to is refused, and a line inside it that looks like a load is paid.
+- **A later heading with fewer than three of the usual names isn't noticed,** so its loads are read
+  under the first. A name doesn't count if it's stuck to a word that ended the file above.
+
+### What may surprise you
+
+- A step never carries dry grain over the standard. With a standard of 15.5 and a step of 1, a
+  reading of 15.2 stays 15.2 and has no shrink or drying, while 15.6 is taken as 16. The ticket says
+  that moisture is rounded up, and doesn't explain this exception.
+- A farmer gets a ticket for a crop even if all its lines are refused. Farmers are ordered and
+  spelled by their first line that's on a ticket, and crops as in the terms.
+- The whole file is held in memory. 200,000 loads take about a second. If each has its own farmer,
+  they take up to about 1.6 seconds and 550 MB.
 
 ## What's proved
 
-The proofs begin after a line has been split into cells, and end at the figures that are handed to
-the layout. Splitting lines and writing the figures out are only tested.
+`stet prove` proves these for every input. The proofs begin after a line has been split into cells,
+and end at the figures that are handed to the layout. They assume that memory doesn't run out, and
+that Stet's libraries keep their own claims.
 
-For every load and all terms that the program accepts (src/grain.stet):
+For one load (src/grain.stet):
 
 - The three deductions and the payable weight add up to exactly the loaded weight less the empty
   weight, and the payable weight is never negative or more than that.
 - Each deduction is taken once, in the stated order, and is its percentage of what the one before
-  left, to the nearest pound. Bushels are the payable weight over the pounds per bushel, to the
-  nearest hundredth.
+  left. The pounds, the bushels, the price and the amount are worked and rounded as described above,
+  and the price changes no pounds or bushels.
 - Grain whose reading is at or below the standard has no shrink, with or without a step, and is paid
   the same however dry it is.
-- With a step, the moisture that's charged is never below the reading, and is less than one step
-  above it. It's a multiple of the step, unless that would carry dry grain over the standard.
-- With a step, a load is paid as if the charged moisture had been its reading. A reading that's
-  already a multiple is paid just as it would be with no step.
+- With a step, a load is paid as if its reading had been rounded up to a multiple of the step,
+  unless that would carry dry grain over the standard.
 - Other things being equal, a lighter, wetter or dirtier load is never paid more, in bushels or in
   dollars.
-- A load's price is exactly its crop's price less drying, but never below 0. Its amount is its
-  bushels times that price, to the nearest cent. The price changes none of its pounds or bushels.
-- The arithmetic of a load never crashes, and refuses it exactly when shrink would be over 100%.
+- The arithmetic never crashes, and refuses a load exactly when shrink would be over 100%.
 
-For every file of loads (src/loads.stet):
+For a file of loads (src/loads.stet, load_columns.stet, load_row.stet and later_heading.stet):
 
-- The heading is the first line that isn't blank. The file is accepted exactly when it's UTF-8, the
-  heading names each of the five columns once (seven with `--terms`), and each later heading that's
-  found can be split, and matches the first in every cell. Reading a file never crashes.
-- A possible load is never mistaken for a later heading. Finding such a heading is only tested, and
-  so is dropping a byte-order mark from its cells.
-- Each line below the first heading that isn't blank is read once, in order, and keeps its line
-  number. A blank line has only commas, spaces and tabs.
-- A line is taken as a load exactly when it can be split into a cell for each heading, has a name,
-  and has possible weights, moisture from 1 to 60 and dockage from 0 to 100. The load then has the
-  numbers under those headings, unrounded.
-- With `--terms`, a line that has a cell for each heading has the farmer and crop under theirs.
-  Without it, a load has the cells under every heading `crop` as its crops.
-- Two loads "have the same cells", below, exactly when each cell has the same text. With `--terms`,
-  the case of A to Z in the farmer and crop is ignored.
+- Reading it never crashes. It's accepted exactly when it's UTF-8, its first line that isn't blank
+  names each of the five columns once (seven with `--terms`), and each later heading that's found
+  matches the first in every cell. A possible load is never taken for a heading.
+- Each line below the heading that isn't blank is read once, in order, and keeps its line number.
+- A line is taken as a load exactly when it has a cell for each heading, a name and possible
+  readings. Its numbers, its crop and a day's farmer are the ones under their headings, unchanged.
+- Two loads count as the same exactly when each cell has the same text, apart from the case of A to
+  Z in a day's farmer and crop.
 
-For every ticket (src/ticket.stet):
+For a file of terms (src/crops.stet):
 
-- Each line that was read has one place between the terms and the totals, in the file's order. It's
-  paid there by the arithmetic above, or else refused, and never both. It's refused exactly when it
-  wasn't taken as a load, its shrink would be over 100%, it has one of the four names for totals, or
-  an earlier paid line has the same cells. The first of those that applies is the reason.
-- No two paid lines have the same cells, and none is named as totals or has moisture outside 1 to
-  60. A load with no other fault is either paid, or has the same cells as one that is.
-- A repeat of an earlier line never changes which lines are paid.
-- The loads paid and the loads refused add up to the number of lines that were read.
-- Each total, including the bushels and the amount, is the sum of that figure over the paid loads.
-- The total deductions and total payable weight add up to the total delivered, and the total payable
-  weight is never more than the loads weighed.
+- Reading it never crashes. If it's accepted, each line after the heading that isn't blank gives a
+  crop, with the name and the numbers under its headings, unrounded.
+- No two crops have the same name, and none has a standard above 0 and below 1.
+- A crop has a step exactly when it has a `moisture-step` cell that isn't empty. No other heading
+  has `step` in it.
 
-For every ticket without `--terms` (src/one_crop.stet):
+For a ticket (src/payable.stet, ticket.stet and one_crop.stet):
 
-- No two paid loads name different crops in a `crop` column. The ticket is stopped for its crops
-  only if two loads with no fault of their own name different ones. Noticing two crops that are in
-  two different `crop` columns is only tested.
+- Each line that was read appears once, in the file's order, and is either paid by the arithmetic
+  above or refused. It's refused exactly when it wasn't taken as a load, has too much shrink, is
+  named as totals or repeats a paid line, and the first of those that applies is the reason.
+- No load is paid twice, and none is paid that's named as totals or has moisture outside 1 to 60.
+  A load with no other fault is paid, or is the same as one that is. A repeat of an earlier line
+  never changes which lines are paid.
+- Each total is the sum of that figure over the paid loads. The totals add back to the total
+  delivered, and the loads paid and refused add up to the lines that were read.
+- Without `--terms`, no two paid loads differ in a `crop` column that both fill, or in the first
+  crop that they name. Only two such loads, with no fault of their own, can stop a ticket for its
+  crops.
 
-For every file of terms (src/crops.stet):
-
-- If the file is accepted, each line after the heading that isn't blank gives a crop, with the name
-  and the numbers under its headings, unrounded. No two crops have the same name.
-- A crop has a step exactly when it has a `moisture-step` cell that isn't empty. No other heading of
-  an accepted file has `step` in it.
-- No crop has a standard above 0 and below 1.
-- Reading the file never crashes.
-
-For every day (src/batches.stet, src/day.stet and src/summary.stet):
+For a day (src/batches.stet, day.stet and summary.stet):
 
 - A line is on exactly one ticket if it has a farmer who isn't named as totals, and a crop that has
   terms. Otherwise it's on none, and there are as many refusals after the tickets as such lines.
 - A ticket has all the lines of one farmer and crop, in order, and no others. It's worked out as
-  above, on that crop's terms, and it's printed once. That the right farmer and crop are named at
-  its top is only tested.
-- The day's amount is the sum over its farmers, over its crops and over its paid loads. Each
-  farmer's and each crop's amount is the sum over their own paid loads. That a farmer who's `Ann`
-  for one crop and `ANN` for another gets one amount in the summary, and not two, is only tested.
+  above, on that crop's terms, and it's printed once.
+- The day's amount is the sum over its farmers, over its crops and over its paid loads. The amount
+  beside each name in the summary is the sum over the paid loads of the tickets with that name.
 
-For the command (src/main.stet): if it was asked for a ticket and ends with 0 or 1, it has printed
-just that ticket, for the bytes that it read and the options as they were parsed, and the ticket is
-for one crop, as above. With `--terms`, it has printed just the day for the two files that it read.
-The code is 0 exactly when no load was refused.
+For the command (src/main.stet):
 
-The proofs assume that memory doesn't run out, and that Stet's libraries keep their own claims.
-
-## What's checked at run time
-
-A total too large for 64 bits stops the program before it prints anything. That takes over 900
-million loads, or with `--terms`, over 9 million that are each worth the most possible, $10 billion.
+- If it was asked for a ticket or a day, and ends with 0 or 1, it has printed just that ticket or
+  day, for the bytes that it read and the options as they were parsed. Without `--terms`, that
+  ticket is for one crop, as above. The code is 0 exactly when no load was refused.
 
 ## What's only tested
 
-- Splitting a line into cells, with its quotes and spaces, and finding a later heading.
-- That a copy of a line that's put above it leaves the totals as they were.
-- The layout: the terms and their step, each load's figures and working, the totals, and the wording
-  of refusals.
-- The names at the top of each ticket, and the order and spelling of farmers and crops.
-- The titles and reasons under `NOT ON ANY TICKET`, and the summary's layout, bushels and counts of
-  loads.
-- That good terms are accepted, which four steps are allowed, and reading a crop's order of
-  deductions.
-- Parsing the options, opening the right file, and giving a ticket whenever both are good.
-- Which lines are named when there's no ticket, and that `--standard` refuses a fraction.
-- Repeating refusals on standard error, exit codes 2 and 3, and noticing that output was lost.
+- **Reading lines.** Tests cover splitting a line into cells, with its quotes and spaces, finding a
+  later heading, and dropping a byte-order mark from its cells.
+- **Reading terms.** They cover parsing the options, accepting good terms, the four steps that are
+  allowed, the order of deductions, and that `--standard` refuses a fraction.
+- **Repeats.** They check that a copy of a line that's put above it leaves the totals as they were.
+- **The layout.** They cover the terms, each load's figures and working, the totals, the wording of
+  refusals, the titles and reasons under `NOT ON ANY TICKET`, and the summary's layout, bushels and
+  counts of loads.
+- **Names.** They cover the farmer and crop at the top of each ticket, their order and spelling, and
+  that a farmer who's `Ann` for one crop and `ANN` for another gets one amount in the summary.
+- **The command.** They cover opening the right file, giving a ticket whenever the input is good,
+  which lines are named when there's none, repeating refusals on standard error, exit codes 2, 3 and
+  141, and noticing that output was lost.
 
-One test generates terms and files, with any step, percentages of 4 decimals, and impossible,
-malformed, repeated and blank lines and rows of totals among the loads. It runs each in all six
-orders, and compares every word of the ticket and of standard error with separate arithmetic
-(src/main.tests). Others generate files with their columns in any order, quoted or not, and join
-them, or put any mix of spaces and quotes around a later heading's names (src/loads.tests). Others
-repeat lines with other quotes and spaces (src/ticket.tests), or mix crops (src/one_crop.tests).
-Another generates whole days, compares each ticket with what the options print, and works out the
-money separately (src/main.tests). The scripts in test/ run the built program on 200,000 loads, on
-those entered twice, on those with one crop and with two, on 200,000 farmers, on those entered again
-in capitals with a step, and on a full disk.
+`stet test --scripts` runs them all. src/ticket_model.tests and src/day_model.tests generate terms
+and files, with bad and repeated lines among the loads, and compare every word that's printed with
+separate arithmetic. The scripts in test/ run the built program on 200,000 loads, on 200,000 farmers
+and on a full disk.
+
+Those models and the claims' spec functions are written apart from the code on purpose. Never merge
+one with the code that it checks, since one slip would then change both.
