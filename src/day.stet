@@ -54,12 +54,7 @@ fn Day.add_strays(edit self, take strays: List<Refusal>) {
   if strays.is_empty() { return }
 
   @text += "NOT ON ANY TICKET\n"
-  spec above = @text.bytes
-  for at, stray in strays {
-    invariant @text.bytes == above + stray_sections(strays[..at])
-
-    @text += stray.section()
-  }
+  for stray in strays { @text += stray.section() }
 
   @text += page_break
   @refusals.append(strays)

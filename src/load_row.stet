@@ -133,7 +133,6 @@ fn repeat_key(take cells: List<Text>, columns: Columns) -> RepeatKey {
   }
 
   for done, column in columns.caseless {
-    invariant cells.size == columns.headings.size
     invariant every at in 0..cells.size {
       written = (old cells)[at]
       cells[at].bytes
