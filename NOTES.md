@@ -19,13 +19,15 @@ They're in a farmer's words.
 8. A line is paid once at most, however often it's repeated, and repeating it never changes what's
    paid. With `--terms`, that holds whatever the case of A to Z in its farmer and crop.
 9. If there's a ticket, every load that rules 7 and 8 allow is paid, unless its shrink would be over
-   100%. With `--terms`, it also needs a crop that has terms, and a farmer who isn't named as totals.
+   100%. With `--terms`, it also needs a crop that has terms, and a farmer who isn't named as
+   totals.
 10. No load goes missing: every line appears exactly once, paid or refused. With `--terms`, it's
     never on another farmer's or crop's ticket.
 11. No ticket pays two loads that name different crops.
 12. No load is paid from a file in which a later heading, with three of the usual names, differs
     from the first in any cell, or can't be split.
-13. With `--terms`, a paid load's pounds and bushels are what its crop's terms would give as options.
+13. With `--terms`, a paid load's pounds and bushels are what its crop's terms would give as
+    options.
 14. My amount is my printed bushels times my price, to the nearest cent, with halves going up. That
     price is the crop's less drying, and is never rounded or below 0.
 15. The day's amount equals the sum over farmers, over crops and over paid loads, to the cent.

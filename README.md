@@ -187,68 +187,40 @@ of those that applies is the reason.
 and end at the figures that are handed to the layout. They assume that memory doesn't run out, and
 that Stet's libraries keep their own claims.
 
-For one load (src/grain.stet):
-
-- The three deductions and the payable weight add up to exactly the loaded weight less the empty
-  weight, and the payable weight is never negative or more than that.
-- Each deduction is taken once, in the stated order, and is its percentage of what the one before
-  left. The pounds, the bushels, the price and the amount are worked and rounded as described above,
-  and the price changes no pounds or bushels.
-- Grain whose reading is at or below the standard has no shrink, with or without a step, and is paid
-  the same however dry it is.
-- With a step, a load is paid as if its reading had been rounded up to a multiple of the step,
-  unless that would carry dry grain over the standard.
-- Other things being equal, a lighter, wetter or dirtier load is never paid more, in bushels or in
-  dollars.
-- The arithmetic never crashes, and refuses a load exactly when shrink would be over 100%.
-
-For a file of loads (src/loads.stet, load_columns.stet, load_row.stet and later_heading.stet):
-
-- Reading it never crashes. It's accepted exactly when it's UTF-8, its first line that isn't blank
-  names each of the five columns once (seven with `--terms`), and each later heading that's found
-  matches the first in every cell. A possible load is never taken for a heading.
-- Each line below the heading that isn't blank is read once, in order, and keeps its line number.
-- A line is taken as a load exactly when it has a cell for each heading, a name and possible
-  readings. Its numbers, its crop and a day's farmer are the ones under their headings, unchanged.
-- Two loads count as the same exactly when each cell has the same text, apart from the case of A to
-  Z in a day's farmer and crop.
-
-For a file of terms (src/crops.stet):
-
-- Reading it never crashes. If it's accepted, each line after the heading that isn't blank gives a
-  crop, with the name and the numbers under its headings, unrounded.
-- No two crops have the same name, and none has a standard above 0 and below 1.
-- A crop has a step exactly when it has a `moisture-step` cell that isn't empty. No other heading
-  has `step` in it.
-
-For a ticket (src/payable.stet, ticket.stet and one_crop.stet):
-
-- Each line that was read appears once, in the file's order, and is either paid by the arithmetic
-  above or refused. It's refused exactly when it wasn't taken as a load, has too much shrink, is
-  named as totals or repeats a paid line, and the first of those that applies is the reason.
-- No load is paid twice, and none is paid that's named as totals or has moisture outside 1 to 60.
-  A load with no other fault is paid, or is the same as one that is. A repeat of an earlier line
-  never changes which lines are paid.
-- Each total is the sum of that figure over the paid loads. The totals add back to the total
-  delivered, and the loads paid and refused add up to the lines that were read.
-- Without `--terms`, no two paid loads differ in a `crop` column that both fill, or in the first
-  crop that they name. Only two such loads, with no fault of their own, can stop a ticket for its
-  crops.
-
-For a day (src/batches.stet, day.stet and summary.stet):
-
-- A line is on exactly one ticket if it has a farmer who isn't named as totals, and a crop that has
-  terms. Otherwise it's on none, and there are as many refusals after the tickets as such lines.
-- A ticket has all the lines of one farmer and crop, in order, and no others. It's worked out as
-  above, on that crop's terms, and it's printed once.
-- The day's amount is the sum over its farmers, over its crops and over its paid loads. The amount
-  beside each name in the summary is the sum over the paid loads of the tickets with that name.
-
-For the command (src/main.stet):
-
-- If it was asked for a ticket or a day, and ends with 0 or 1, it has printed just that ticket or
-  day, for the bytes that it read and the options as they were parsed. Without `--terms`, that
-  ticket is for one crop, as above. The code is 0 exactly when no load was refused.
+- **A ticket adds up.** The deductions and the payable weight add back to exactly what was
+  delivered, and the payable weight is never negative. Each total is the sum over the paid loads.
+- **A load is worked as described above.** Each deduction is taken once, in the stated order, from
+  what the one before left. Moisture steps, pounds, bushels, the price and the amount follow their
+  rules, and a price changes no pounds or bushels.
+- **Worse grain never pays better.** A lighter, wetter or dirtier load is never paid more, in
+  bushels or dollars. Grain at or below the standard has no shrink, with or without a step, and is
+  paid the same however dry it is.
+- **Loads are read as they were written.** A line is a load exactly when it has a cell for each
+  heading, a name and possible readings. Its numbers, its crop and a day's farmer are the ones under
+  their headings.
+- **A file of loads is accepted exactly when it should be.** It has to be UTF-8 and name each needed
+  column once, and each later heading that's found has to match the first. A possible load is never
+  taken for a heading.
+- **Terms are read as they were written.** In an accepted file, each line that isn't blank gives a
+  crop, with the name, numbers and step under its headings. No two crops share a name, no standard
+  is above 0 and below 1, and no heading but `moisture-step` has `step` in it.
+- **No line is lost.** Each of a ticket's lines that isn't blank appears once, in order, with its
+  number. It's refused exactly when it isn't a load, has too much shrink, is named as totals or
+  repeats a paid line, and the first of those is the reason.
+- **No line is paid twice.** A repeat has the same text in each cell, apart from the case of a day's
+  farmer and crop. Repeating an earlier line never changes which lines are paid.
+- **A ticket is for one crop.** Without `--terms`, no two paid loads differ in a `crop` column that
+  both fill, or in the first crop that they name. A line with a fault of its own never stops a
+  ticket for its crop.
+- **A day's lines go to the right tickets.** A ticket has all the lines of one farmer and crop, and
+  no others. It's worked on that crop's terms, and printed once. A line is on no ticket only for the
+  reasons above, and there are as many refusals after the tickets as such lines.
+- **A day adds up.** Its amount is the sum over its farmers, over its crops and over its paid loads.
+  The amount for each name in the summary is the sum over the tickets with that name.
+- **The command prints what was worked out.** If it was asked for a ticket or a day, and ends with 0
+  or 1, it has printed just that, for the bytes that it read and the options as they were parsed.
+  The code is 0 exactly when no load was refused.
+- **Reading either file never crashes,** and nor does the arithmetic of a load.
 
 ## What's only tested
 
